@@ -1,0 +1,87 @@
+// The search for a rival explanation: other taps, within the limits, that make the same marks.
+import ./strips { Cell, explains, seconds_of }
+import ./taps { Limits, Tap, drips, is_allowed }
+
+// Whether a solver could hand in these taps. They may be in any order, repeat a tap or share an
+// interval, and there may be fewer of them than the limits say.
+pub spec fn is_solution(taps: [Tap], strip: [Cell], limits: Limits) -> Bool {
+  taps.size <= limits.count
+    and explains(taps, strip)
+    and every tap in taps { is_allowed(limits, tap) }
+}
+
+pub spec fn includes(taps: [Tap], others: [Tap]) -> Bool {
+  every tap in others { taps.has(tap) }
+}
+
+// Returns a solution that lacks one of the answer's taps, if there is one.
+pub fn find_rival(answer: [Tap], strip: [Cell], limits: Limits) -> List<Tap>? {
+  claim if result is some(rival) {
+    is_solution(rival, strip, limits) and not includes(rival, answer)
+  }
+
+  claim if result is none {
+    every taps: List<Tap> {
+      if is_solution(taps, strip, limits) { includes(taps, answer) }
+    }
+  }
+
+  // A tap that would drip in a visibly empty second can't be part of any solution.
+  gaps = seconds_of(strip, :empty)
+  candidates = limits.allowed_taps().filter(tap => not gaps.any(gap => tap.drips_at(gap)))
+  cover(seconds_of(strip, :marked), candidates, limits.count, answer)
+}
+
+// Whether these are at most `count` of the candidates, and drip at all of the marks between them.
+spec fn is_cover(taps: [Tap], marks: [Int], candidates: [Tap], count: Int) -> Bool {
+  taps.size <= count and includes(candidates, taps) and every mark in marks {
+    any tap in taps { drips(tap, mark) }
+  }
+}
+
+// Returns a cover of the marks that lacks one of the `unused` taps, if there is one. Some tap has
+// to make the first mark, so it's enough to try each that does, and then cover what's left.
+fn cover(marks: [Int], candidates: [Tap], count: Size, unused: [Tap]) -> List<Tap>? {
+  claim if result is some(found) {
+    is_cover(found, marks, candidates, count) and not includes(found, unused)
+  }
+
+  claim if result is none {
+    every taps: List<Tap> {
+      if is_cover(taps, marks, candidates, count) { includes(taps, unused) }
+    }
+  }
+
+  if unused.is_empty() { return none }
+  mark = marks.first() else return List<Tap>()
+  if count == 0 { return none }
+
+  for at, tap in candidates {
+    invariant every taps: List<Tap> {
+      every i in 0..taps.size {
+        if is_cover(taps, marks, candidates, count)
+            and candidates[..at].has(taps[i])
+            and drips(taps[i], mark) {
+          includes(taps, unused)
+        }
+      }
+    }
+
+    if not tap.drips_at(mark) { continue }
+    marks_left = marks.filter(other => not tap.drips_at(other))
+    unused_left = unused.filter(other => other != tap)
+    if cover(marks_left, candidates, count - 1, unused_left) is some(rest) { return [tap] + rest }
+
+    // Take this tap out of any cover that has it, and what remains is a cover of the marks left.
+    prove every taps: List<Tap> {
+      every i in 0..taps.size {
+        if is_cover(taps, marks, candidates, count) and taps[i] == tap { includes(taps, unused) }
+      }
+    } by {
+      prove is_cover(taps.without(i), marks_left, candidates, count - 1)
+      prove includes(taps.without(i), unused_left)
+    }
+  }
+
+  none
+}
