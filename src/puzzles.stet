@@ -1,0 +1,79 @@
+// A finished puzzle: taps, and a strip that's long enough for them to be its only answer.
+import ./rivals { find_rival, includes, is_solution }
+import ./strips { Blot, Cell, is_own_drop, own_drops, record }
+import ./taps { Limits, Tap, has_drop, is_allowed }
+
+// The longest strip that fits on a sheet.
+pub const max_length = 120
+
+pub type Length = Int where 1 <= it <= max_length, "has to be from 1 to 120"
+
+pub type Puzzle {
+  pub readonly limits: Limits,
+  pub readonly taps: List<Tap>,
+  pub readonly strip: List<Cell>,
+
+  // If the strip had to be lengthened, the rival that only its last second rules out.
+  pub readonly last_rival: List<Tap>?,
+}
+  // The taps are within the limits, and make exactly the visible marks.
+  claim @taps.size == @limits.count and is_solution(@taps, @strip, @limits)
+
+  // Any solution is the same set of taps.
+  claim every other: List<Tap> {
+    if is_solution(other, @strip, @limits) { includes(other, @taps) and includes(@taps, other) }
+  }
+
+  // Each tap has a visible drop that no other explains.
+  claim every index in 0..@taps.size {
+    any second: Int { is_own_drop(@taps, index, @strip, second) }
+  }
+
+// Records the taps for `length` seconds, and lengthens the strip until no rival remains. Returns
+// none if no strip that fits on a sheet singles them out, as when one tap hides behind the others.
+pub fn lengthen(taps: [Tap], limits: Limits, length: Length, blot: Blot) -> Puzzle? {
+  require taps.size == limits.count
+  require taps.all(tap => limits.shortest <= tap.interval <= limits.longest)
+  require blot.first + blot.length <= length + 1
+  claim if result is some(puzzle) {
+    puzzle.taps == taps and puzzle.limits == limits and length <= puzzle.strip.size <= max_length
+  }
+
+  var strip = record(taps, length, blot)
+  var last_rival: List<Tap>? = none
+  while find_rival(taps, strip, limits) is some(rival) {
+    strip = record(taps, try first_difference(taps, rival, strip.size), blot)
+    last_rival = rival
+  }
+
+  for index in 0..taps.size {
+    invariant every i in 0..index {
+      any second: Int { is_own_drop(taps, i, strip, second) }
+    }
+
+    if own_drops(taps, index, strip).is_empty() { return none }
+    prove is_own_drop(taps, index, strip, own_drops(taps, index, strip)[0])
+  }
+
+  // The taps are all different, so a solution that includes them has no room for another.
+  prove taps.all_distinct(tap => tap)
+  prove every other: List<Tap> {
+    if is_solution(other, strip, limits) { includes(taps, other) }
+  } by {
+    pigeonhole(taps, tap => tap, other)
+  }
+
+  Puzzle { limits, taps, strip, last_rival }
+}
+
+// Returns the first second after `after` in which only one of the two sets drips, if it's on a
+// sheet.
+fn first_difference(taps: [Tap], rival: [Tap], after: Size) -> Length? {
+  claim if result is some(second) { second > after }
+
+  for second in after + 1..max_length + 1 {
+    if has_drop(taps, second) != has_drop(rival, second) { return second }
+  }
+
+  none
+}
