@@ -1,0 +1,110 @@
+// An SVG page that's filled from the top down. Units are pixels, at 96 to the inch.
+import markup
+
+pub const margin = 48
+pub const text_width = 698
+
+pub const ink = "#1d2b3a"
+pub const gray = "#5f6f80"
+pub const line_color = "#aab7c4"
+pub const water = "#1668b3"
+pub const pale_water = "#e9f3fc"
+
+// A page is A4, and gets taller if it has more to hold.
+const width = text_width + 2 * margin
+const min_height = 1123
+
+// An SVG can't wrap text. This many characters fit on a line, even in a wide font.
+const line_chars = 88
+
+pub type Page {
+  title: Text,
+  shapes: List<Html> = [],
+  pub y: Int = margin,  // the top of the space that's still free
+}
+
+pub fn Page.new(title: Str, subtitle: Str) -> Page {
+  var page = Page { title: "{title}: {subtitle}" }
+  page.add(label(margin, margin + 26, title, size: 27, is_bold: true))
+  page.add(label(margin, margin + 52, subtitle, size: 15, color: gray))
+  page.y += 68
+  page
+}
+
+pub fn Page.add(edit self, take shape: Html) { @shapes.push(shape) }
+
+pub fn Page.heading(edit self, text: Str) {
+  @add(label(margin, @y + 32, text, size: 17, color: water, is_bold: true))
+  @y += 42
+}
+
+pub fn Page.paragraph(edit self, text: Str) {
+  var lines = List<Html>()
+  for line in wrapped(text) {
+    lines.push(label(margin, @y + 15, line))
+    @y += 20
+  }
+
+  @add("<g class='paragraph'>{lines}</g>")
+  @y += 6
+}
+
+fn wrapped(text: Str) -> List<Text> {
+  var lines = List<Text>(), line = ""
+  for word in text.words() {
+    if not line.is_empty() and line.char_count() + 1 + word.char_count() > line_chars {
+      lines.push(replace(edit line, ""))
+    }
+
+    if not line.is_empty() { line.push(' ') }
+    line.add(word)
+  }
+
+  lines + [line]
+}
+
+// One line of text, whose baseline starts at (x, y).
+pub fn label(
+  x: Int,
+  y: Int,
+  text: Str,
+  size: Int = 14,
+  color: Str = ink,
+  is_bold: Bool = false,
+) -> Html {
+  weight = if is_bold { "bold" } else { "normal" }
+  "<text x='{x}' y='{y}' font-size='{size}' font-weight='{weight}' fill='{color}'>{text}</text>"
+}
+
+// A drop of water, 12 wide and 17 high, around the point (x, y).
+pub fn drop(x: Int, y: Int, kind: Str, fill: Str, outline: Str) -> Html {
+  "<path class='{kind}' d='M{x} {y - 9}c2 4 5.5 7 5.5 11a5.5 5.5 0 0 1 -11 0c0 -4 3.5 -7 5.5 -11z' fill='{fill}' stroke='{outline}' stroke-linejoin='round'/>"
+}
+
+pub fn Page.svg(self) -> Text {
+  height = max(@y + margin, min_height)
+  lines = @shapes.map(shape => on_own_line(shape))
+  document: Html = """
+    <svg xmlns='http://www.w3.org/2000/svg' width='{width}' height='{height}' viewBox='0 0 {width} {height}' font-family='Helvetica, Arial, sans-serif'>
+    <title>{@title}</title>
+    <rect width='{width}' height='{height}' fill='white'/>
+    {lines}</svg>
+
+    """
+  document.xml()
+}
+
+fn on_own_line(shape: Html) -> Html { "{shape}\n" }
+
+test "a paragraph wraps between words" {
+  full = "x".repeat(line_chars - 2) + " y"
+  expect wrapped(full) == [full]
+  expect wrapped("{full} z") == [full, "z"]
+}
+
+test "a page grows past A4 only when it's full" {
+  var page = Page.new("Title", "Subtitle")
+  expect page.svg().contains("viewBox='0 0 794 1123'")
+  page.y = 2000
+  expect page.svg().contains("viewBox='0 0 794 2048'")
+}
