@@ -1,9 +1,10 @@
 // drips [OPTIONS]
 //
-// Reads the options, makes one puzzle, and prints or saves its sheet.
+// Reads the options, makes one puzzle, and prints or saves its sheet and its key.
 import cli
 import io
 import system
+import ./keys
 import ./puzzles { Length }
 import ./recipes { BlotLength, Meet, NoPuzzle, Recipe, max_tries }
 import ./sheets
@@ -13,6 +14,7 @@ import ./taps { Interval, Limits, TapCount }
 // marks.
 data Options {
   out: cli.File?,          // save the puzzle here instead of printing it
+  key: cli.File?,          // save the key here
   seed: u64?,              // the puzzle's number, which is random if it's left out
   taps: TapCount = 3,      // how many taps drip
   shortest: Interval = 3,  // the shortest interval that's allowed, in seconds
@@ -22,7 +24,9 @@ data Options {
   meet: Meet = :either,    // whether the taps will ever all coincide
 } where shortest <= longest, "--shortest is above --longest"
 
-Options is cli.Cli { out as "-o --out FILE", meet as "--meet" }
+Options is cli.Cli {
+  out as "-o --out FILE", key as "-k --key FILE", meet as "--meet"
+}
 
 fn Options.recipe(self) -> Recipe {
   Recipe {
@@ -34,10 +38,26 @@ fn Options.recipe(self) -> Recipe {
   }
 }
 
+// The command line that makes this recipe's puzzle again.
+fn command(recipe: Recipe) -> Text {
+  limits = recipe.limits
+  length = if recipe.length is some(least) { " --length {least}" } else { "" }
+  "drips --seed {recipe.seed} --taps {limits.count} --shortest {limits.shortest} --longest"
+    + " {limits.longest} --blot {recipe.blot}{length} --meet {recipe.meet.name}"
+}
+
+type SameFile {}
+
 fn run(options: Options) {
   recipe = options.recipe()
   puzzle = recipe.make()
   io.save_or_print(options.out?.path(), add => add(sheets.svg(puzzle, recipe.seed)))
+
+  // Two names can only be compared once the file exists. The sheet is saved first, so a file that's
+  // named twice never holds the answers.
+  key = options.key else return
+  if options.out is some(out) and io.is_same_file(out.path(), key.path()) { fail SameFile {} }
+  io.save_or_print(key.path(), add => add(keys.svg(puzzle, recipe.seed, command(recipe))))
 }
 
 fn report(exit_code: u8, message: Str) -> u8 {
@@ -60,6 +80,7 @@ fn main() -> u8 {
           "found no puzzle in {max_tries} tries: allow more intervals, or fewer taps, or change --meet",
         )
       }
+      SameFile(_) => report(2, "--key and --out are the same file, so the key wasn't saved")
       io.Error(e) => report(3, "couldn't write {e}")
     }
   }

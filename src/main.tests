@@ -63,3 +63,22 @@ test "a file that can't be saved is reported" with scenarios {
       == refusal(3, "couldn't write \"missing/sheet.svg\": no such file or folder")
   })
 }
+
+test "the command on a key makes the same sheet and key again" with scenarios {
+  options = each("", "--taps 4 --shortest 5 --longest 14 --blot 6 --length 50 --meet yes")
+  with_tool(() => {
+    sheet = run_command("{options} --key key.svg").stdout
+    key = read_file("key.svg") else panic("there's no key")
+    rest = key.cut_text("Made by: drips ").1 else panic("the key has no command")
+    expect run_command("{rest.cut('<').0} --key again.svg").stdout == sheet
+    expect read_file("again.svg") == key
+  })
+}
+
+test "the key never takes the sheet's place" with scenarios {
+  with_tool(() => {
+    expect run_command("--seed 7 -o a.svg -k ./a.svg")
+      == refusal(2, "--key and --out are the same file, so the key wasn't saved")
+    expect read_file("a.svg") == run_command("--seed 7").stdout
+  })
+}

@@ -1,0 +1,110 @@
+// The key: the taps in separate rows, and the working for each of the sheet's questions.
+import ./charts { Drop, Row }
+import ./pages { Page, gray, label, margin }
+import ./puzzles { Puzzle }
+import ./sheets { letter, questions }
+import ./strips { own_drops, seconds_of }
+import ./taps { has_drop }
+import ./working { listed }
+
+const colors = ["#c2410c", "#15803d", "#7e22ce", "#be185d", "#0e7490", "#854d0e"]
+
+// `command` is the command line that makes this puzzle again.
+pub fn svg(puzzle: Puzzle, number: u64, command: Str) -> Text {
+  var page = Page.new(sheets.title, "Key to puzzle {number}")
+  asked = questions(puzzle)
+  for at, question in asked {
+    match question {
+      :taps => {
+        page.heading("{at + 1}. The taps")
+        separate_taps(edit page, puzzle)
+      }
+      :blot => {
+        page.heading("{at + 1}. Under the blot")
+        page.paragraph(under_the_blot(puzzle))
+      }
+      :meeting => {
+        page.heading("{at + 1}. When they all drip together")
+        for step in working.meeting(puzzle.taps, puzzle.strip.size) { page.paragraph(step) }
+      }
+    }
+  }
+
+  if not asked.has(:meeting) {
+    page.heading("Why the puzzle doesn't ask when they all drip together")
+    page.paragraph(working.no_meeting(puzzle.taps))
+  }
+
+  if last_rival(puzzle) is some(story) {
+    page.heading("Why the strip is this long")
+    page.paragraph(story)
+  }
+
+  page.add(label(margin, page.y + 28, "Made by: {command}", size: 10, color: gray))
+  page.y += 28
+  page.svg()
+}
+
+fn separate_taps(edit page: Page, puzzle: Puzzle) {
+  for index, tap in puzzle.taps {
+    own = own_drops(puzzle.taps, index, puzzle.strip)[0]
+    page.paragraph(
+      "Tap {letter(index)} drips every {tap.interval} seconds from second {tap.first}."
+        + " No other tap explains the mark at {own}."
+    )
+  }
+
+  charts.draw(
+    edit page,
+    puzzle.strip,
+    List.filled_by(puzzle.taps.size, index => row(puzzle, index)),
+  )
+
+  var legend: List<(Drop, Str)> = [
+    (:own, "only this tap drips"),
+    (:shared, "another tap drips too"),
+  ]
+  if puzzle.strip.has(:blotted) { legend.push((:hidden, "hidden by the blot")) }
+  for at, (kind, meaning) in legend {
+    x = margin + 78 + 190 * at
+    page.add(charts.symbol(kind, x, page.y + 10, gray))
+    page.add(label(x + 14, page.y + 15, meaning, size: 12, color: gray))
+  }
+
+  page.y += 22
+}
+
+fn row(puzzle: Puzzle, index: Size) -> Row {
+  own = own_drops(puzzle.taps, index, puzzle.strip)
+  drops = List.filled_by(puzzle.strip.size, at => {
+    if not puzzle.taps[index].drips_at(at + 1) { return Drop.dry }
+    if puzzle.strip[at] is :blotted { return Drop.hidden }
+    if own.has(at + 1) { Drop.own } else { Drop.shared }
+  })
+
+  Row { name: "Tap {letter(index)}", color: colors[index], drops }
+}
+
+fn under_the_blot(puzzle: Puzzle) -> Text {
+  hidden = seconds_of(puzzle.strip, :blotted).filter(second => has_drop(puzzle.taps, second))
+  match hidden {
+    [] => "No drop fell under the blot."
+    [only] => "The blot hides a mark in second {only}."
+    else => "The blot hides marks in seconds {listed(hidden.map(second => "{second}"))}."
+  }
+}
+
+fn last_rival(puzzle: Puzzle) -> Text? {
+  rival = (try puzzle.last_rival).sorted_by(tap => (tap.interval, tap.first))
+  last = puzzle.strip.size
+  described = rival.map(tap => "every {tap.interval} from {tap.first}")
+  fewer = if rival.size < puzzle.taps.size { ", with fewer taps" } else { "" }
+  taps = if rival.is_empty() { "no drops at all" } else { listed(described) }
+  verdict = if has_drop(rival, last) {
+    "That would put a mark in second {last}, which is empty."
+  } else {
+    "That can't explain the mark in second {last}."
+  }
+
+  "Without its last second, the strip would have another explanation{fewer}: {taps}. {verdict}"
+}
