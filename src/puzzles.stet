@@ -3,7 +3,7 @@ import ./rivals { find_rival, includes, is_solution }
 import ./strips { Blot, Cell, is_own_drop, own_drops, record }
 import ./taps { Limits, Tap, has_drop, is_allowed }
 
-// The longest strip that fits on a sheet.
+// The longest strip that a sheet shows, which takes four lines.
 pub const max_length = 120
 
 pub type Length = Int where 1 <= it <= max_length, "has to be from 1 to 120"

@@ -36,6 +36,7 @@ pub fn svg(puzzle: Puzzle, number: u64) -> Text {
 fn draw(number: u64, limits: Limits, strip: [Cell], asked: [Question]) -> Text {
   var page = Page.new(title, "Puzzle {number}")
   page.add(picture(limits.count))
+  page.y += 18
   page.paragraph(
     "{limits.count} taps are dripping into one bucket, each at its own steady pace. The strip has a"
       + " mark in every second when at least one drop fell. Drops that fall together leave just one"
@@ -48,9 +49,11 @@ fn draw(number: u64, limits: Limits, strip: [Cell], asked: [Question]) -> Text {
 
   page.heading("The limits")
   page.paragraph(
-    "• Each tap drips every {limits.shortest} to {limits.longest} seconds. That whole number is its interval."
+    "• Each tap keeps to one interval, a whole number of seconds from {limits.shortest} to {limits.longest}."
   )
-  page.paragraph("• A tap's first drop falls in a second from 1 up to its interval.")
+  page.paragraph(
+    "• Its first drop is within one interval. For an interval of 3, that's second 1, 2 or 3."
+  )
   page.paragraph(
     "• Only one set of {limits.count} taps within these limits makes the marks that you can see."
   )
@@ -103,5 +106,5 @@ fn picture(tap_count: Size) -> Html {
     shapes.push(drop(x, 56 + i * 5 % 3 * 5, "picture", water, water))
   }
 
-  "<g>{shapes}</g>"
+  "<g transform='translate(0 18)'>{shapes}</g>"
 }

@@ -21,7 +21,7 @@ test "the sheet asks about a blot only if it has one" {
 
 test "the sheet prints the limits, and leaves the taps' rows blank" {
   sheet = svg(puzzle(1, Blot { first: 5, length: 3 }), 1)
-  expect sheet.contains("2 taps are dripping") and sheet.contains("every 3 to 7 seconds")
+  expect sheet.contains("2 taps are dripping") and sheet.contains("seconds from 3 to 7")
   expect ["mark", "blot", "own", "shared", "hidden"].map(kind => sheet.count("class='{kind}'"))
     == [6, 3, 0, 0, 0]
 }
