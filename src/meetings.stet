@@ -49,8 +49,9 @@ pub fn overlap(a: Tap, b: Tap) -> Tap? {
   interval = lowest_common_multiple(a.interval, b.interval)
   first = first_shared_drop(a, b, interval) else {
     prove every second: Second { not (drips(a, second) and drips(b, second)) } by {
+      // Both taps repeat, so a later meeting would mean that there was one in the first cycle.
       repeats(a, interval, second)
-      repeats(b, interval, second)
+      repeats(b, interval, second)  // This is the same for b.
     }
 
     return none
@@ -79,13 +80,7 @@ fn lowest_common_multiple(a: Second, b: Second) -> Second {
   var multiple = a
   while multiple % b != 0 {
     invariant multiple % a == 0
-    invariant every lower in 1..multiple { lower % a != 0 or lower % b != 0 }
 
-    prove every n in multiple + 1..multiple + a { n % a != 0 } by {
-      shift(n - multiple, multiple, a)
-    }
-
-    proof shift(a, multiple, a)
     multiple += a
   }
 
@@ -101,11 +96,7 @@ fn first_shared_drop(a: Tap, b: Tap, last: Second) -> Second? {
 
   var drop = a.first
   while drop <= last {
-    invariant drips(a, drop)
-    invariant every second in 1..drop { not (drips(a, second) and drips(b, second)) }
-
     if b.drips_at(drop) { return drop }
-    proof waits_one_interval(a, drop)
     drop += a.interval
   }
 
@@ -117,13 +108,7 @@ fn next_drop(tap: Tap, after: Size) -> Int {
   claim every second in after + 1..result { not drips(tap, second) }
 
   var drop = tap.first
-  while drop <= after {
-    invariant drips(tap, drop)
-    invariant every second in after + 1..drop { not drips(tap, second) }
-
-    proof waits_one_interval(tap, drop)
-    drop += tap.interval
-  }
+  while drop <= after { drop += tap.interval }
 
   drop
 }

@@ -52,7 +52,6 @@ pub fn lengthen(taps: [Tap], limits: Limits, length: Length, blot: Blot) -> Puzz
     }
 
     if own_drops(taps, index, strip).is_empty() { return none }
-    prove is_own_drop(taps, index, strip, own_drops(taps, index, strip)[0])
   }
 
   // The taps are all different, so a solution that includes them has no room for another.

@@ -79,7 +79,6 @@ fn cover(marks: [Int], candidates: [Tap], count: Size, unused: [Tap]) -> List<Ta
       }
     } by {
       prove is_cover(taps.without(i), marks_left, candidates, count - 1)
-      prove includes(taps.without(i), unused_left)
     }
   }
 

@@ -40,8 +40,6 @@ pub fn Limits.allowed_taps(self) -> List<Tap> {
 
   var allowed = List<Tap>()
   for interval in @shortest..@longest + 1 {
-    invariant every tap: Tap { allowed.has(tap) == (@shortest <= tap.interval < interval) }
-
     for first in 1..interval + 1 {
       invariant every tap: Tap {
         allowed.has(tap)

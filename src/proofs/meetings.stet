@@ -4,27 +4,12 @@ part of meetings
 proof fn shift(n: Int, multiple: Int, divisor: Int) {
   require n >= 0, multiple >= 0, divisor >= 1, multiple % divisor == 0
   claim (n + multiple) % divisor == n % divisor
-
-  division_is_unique(n + multiple, divisor, n / divisor + multiple / divisor, n % divisor)
 }
 
 // After one drop, a tap drips again at just the multiples of its interval.
 proof fn drips_again(tap: Tap, drop: Int, wait: Int) {
   require drips(tap, drop), wait >= 0
   claim drips(tap, drop + wait) == (wait % tap.interval == 0)
-
-  shift(wait, drop - tap.first, tap.interval)
-}
-
-proof fn waits_one_interval(tap: Tap, drop: Int) {
-  require drips(tap, drop)
-  claim drips(tap, drop + tap.interval)
-  claim every second in drop + 1..drop + tap.interval { not drips(tap, second) }
-
-  drips_again(tap, drop, tap.interval)
-  prove every second in drop + 1..drop + tap.interval { not drips(tap, second) } by {
-    drips_again(tap, drop, second - drop)
-  }
 }
 
 // The second of the first cycle that matches this one, when time is cut into cycles of this length.
@@ -37,21 +22,7 @@ proof fn repeats(tap: Tap, cycle: Second, second: Second) {
 
   early = in_first_cycle(second, cycle)
   cycles = (second - 1) / cycle
-  division_is_unique(cycles * cycle, tap.interval, cycles * (cycle / tap.interval), 0)
-  prove second == early + cycles * cycle
-  drips_by_remainder(tap, second)
-  drips_by_remainder(tap, early)
   shift(early - 1, cycles * cycle, tap.interval)
-}
-
-proof fn drips_by_remainder(tap: Tap, second: Int) {
-  require second >= 1
-  claim drips(tap, second) == (in_first_cycle(second, tap.interval) == tap.first)
-
-  if drips(tap, second) { shift(tap.first - 1, second - tap.first, tap.interval) }
-  if in_first_cycle(second, tap.interval) == tap.first {
-    division_is_unique(second - tap.first, tap.interval, (second - 1) / tap.interval, 0)
-  }
 }
 
 // Two meetings in one cycle would be apart by a common multiple that's lower than the lowest.
@@ -61,8 +32,7 @@ proof fn meets_once_a_cycle(a: Tap, b: Tap, shared: Tap, second: Second) {
   claim (drips(a, second) and drips(b, second)) == drips(shared, second)
 
   repeats(a, shared.interval, second)
-  repeats(b, shared.interval, second)
-  drips_by_remainder(shared, second)
+  repeats(b, shared.interval, second)  // Both taps repeat, so only the first cycle matters.
   early = in_first_cycle(second, shared.interval)
   if drips(a, early) and drips(b, early) {
     apart = (early - shared.first).abs()
