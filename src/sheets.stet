@@ -40,7 +40,7 @@ fn draw(number: u64, limits: Limits, strip: [Cell], asked: [Question]) -> Text {
   page.paragraph(
     "{limits.count} taps are dripping into one bucket, each at its own steady pace. The strip has a"
       + " mark in every second when at least one drop fell. Drops that fall together leave just one"
-      + " mark."
+      + " mark, so the rhythms are tangled together."
   )
 
   if strip.has(:blotted) {
