@@ -12,3 +12,13 @@
 4. I'm asked when all the taps coincide only if they really will, and the key names the very next time.
 5. The key answers my sheet, and my sheet doesn't give away the taps or what's under the blot.
 6. The same seed and options make the same puzzle again.
+
+## Other rules that a user would notice
+- A set with fewer taps counts as a rival, and so does one in which two taps share an interval.
+- A puzzle's own taps have different intervals, so there must be at least as many intervals as taps. The solver isn't told this, and doesn't need it. The key lists the quickest tap first.
+- Taps that a strip of 120 seconds can't single out are replaced by others. After 2,000 tries the program gives up and saves nothing. Some limits allow no puzzle: with `--meet yes`, no interval can be a multiple of another.
+- The blot is one stretch with a visible second on each side, even if that takes more than `--length`. It may hide no drop. The sheet then still asks what's under it.
+- If the strip was lengthened, the key names the rival that its last second rules out.
+- The key ends with the command that makes the puzzle again. The sheet has only its number.
+- A page is as wide as A4, and grows taller than A4 if many taps and a long strip need the room.
+- Files are replaced without asking. The sheet is saved before the key, and stays if the key can't be saved. If `--key` names the same file as `--out`, that file holds the sheet, and the exit code is 2.
