@@ -9,6 +9,7 @@ import os
 import re
 import subprocess
 import xml.etree.ElementTree as tree
+from types import SimpleNamespace
 
 SVG = "{http://www.w3.org/2000/svg}"
 
@@ -52,10 +53,32 @@ def solutions(count, shortest, longest, length, marks, blot):
     return [choice for choice in choices if set().union(*(seen[tap] for tap in choice)) == marks]
 
 
+def read_options(options):
+    """Returns what the command line asks for, with the defaults that README.md gives."""
+    words = options.split()
+    asked = {"taps": 3, "shortest": 3, "longest": 10, "blot": 0, "meet": "either"}
+    asked |= {name[2:]: int(value) if value.isdigit() else value for name, value in zip(words[::2], words[1::2])}
+    return SimpleNamespace(**{"length": 2 * asked["longest"] + asked["blot"], **asked})
+
+
+def check_options(asked, taps, length, blot, meets, is_lengthened):
+    intervals = [interval for interval, _ in taps]
+    assert intervals == sorted(set(intervals))
+    assert asked.meet in ("either", "yes" if meets else "no")
+
+    assert len(blot) == asked.blot
+    if blot:
+        assert 1 < min(blot) and max(blot) == min(blot) + asked.blot - 1 < length
+
+    least = max(asked.length, asked.blot + 2) if blot else asked.length
+    assert least <= length <= 120 and is_lengthened == (length > least)
+
+
 def check(options, can_try_all=True):
     """Returns whether the taps meet, and whether the strip was lengthened."""
     command = [os.environ["PROGRAM"], *options.split(), "-o", "sheet.svg", "-k", "key.svg"]
     subprocess.run(command, check=True, timeout=60)
+    asked = read_options(options)
     sheet, length, sheet_rows = read_page("sheet.svg")
     key, key_length, key_rows = read_page("key.svg")
     bucket = sheet_rows.pop("Bucket")
@@ -66,6 +89,8 @@ def check(options, can_try_all=True):
     blot = set(bucket) - marks
     [count] = numbers(r"(\d+) taps are dripping", sheet)
     shortest, longest = numbers(r"seconds from (\d+) to (\d+)", sheet)
+    assert (count, shortest, longest) == (asked.taps, asked.shortest, asked.longest)
+    assert numbers(r"Puzzle (\d+)", sheet) == numbers(r"Key to puzzle (\d+)", key) == [asked.seed]
     taps = [tuple(numbers(rf"{name} drips every (\d+) seconds from second (\d+)", key)) for name in key_rows]
     assert len(taps) == len(sheet_rows) == count
     assert all(shortest <= interval <= longest and 1 <= first <= interval for interval, first in taps)
@@ -98,6 +123,8 @@ def check(options, can_try_all=True):
         assert len(rival) <= count and all(shortest <= interval <= longest for interval, _ in rival)
         assert (all_drops(rival, length) - blot) ^ marks == {length}
         assert ("which is empty" in story) == (length not in marks)
+
+    check_options(asked, taps, length, blot, meeting is not None, bool(story))
     return meeting is not None, bool(story)
 
 
@@ -117,6 +144,18 @@ for options in [f"--seed {seed} {setting}" for setting in SETTINGS for seed in r
     print(options)
     outcomes.add(check(options))
 assert len(outcomes) == 4, "some kind of puzzle was never made"
+
+# Every value of each option that sets a size.
+SIZES = [
+    *(f"--blot {blot}" for blot in range(31)),
+    *(f"--blot {blot} --length {blot}" for blot in range(1, 31)),
+    *(f"--length {length}" for length in range(1, 121)),
+    *(f"--taps 2 --shortest 2 --longest {longest}" for longest in range(3, 31)),
+    *(f"--taps 2 --shortest {shortest} --longest 30" for shortest in range(2, 30)),
+]
+for seed, setting in enumerate(SIZES):
+    print("--seed", seed, setting)
+    check(f"--seed {seed} {setting}")
 
 # These have too many choices of taps to try them all, so everything else is checked.
 for extra in ["--length 1", "--length 120", "--meet yes", f"--meet no --seed {2**64 - 1}"]:
