@@ -19,9 +19,16 @@ pub spec fn explains(taps: [Tap], strip: [Cell]) -> Bool {
   }
 }
 
+// Whether the blot's seconds are blotted out, and no others are.
+pub spec fn is_blotted_by(strip: [Cell], blot: Blot) -> Bool {
+  every at in 0..strip.size {
+    (strip[at] == :blotted) == (blot.first <= at + 1 < blot.first + blot.length)
+  }
+}
+
 pub fn record(taps: [Tap], length: Size, blot: Blot) -> List<Cell> {
   claim result.size == length and explains(taps, result)
-  claim every at in 0..length { (result[at] == :blotted) == blot.hides(at + 1) }
+  claim is_blotted_by(result, blot)
 
   List.filled_by(length, at => {
     if blot.hides(at + 1) { :blotted } else if has_drop(taps, at + 1) { :marked } else { :empty }
