@@ -1,9 +1,9 @@
 // Draws random taps for a puzzle. This only proposes them, and `lengthen` decides if they'll do.
 import random
-import ./meetings { meetings }
+import ./meetings { all_drip, meetings }
 import ./puzzles { Length, Puzzle, lengthen }
-import ./strips { Blot, no_blot }
-import ./taps { Limits, Tap }
+import ./strips { Blot, Cell, is_blotted_by, no_blot }
+import ./taps { Limits, Second, Tap, drips }
 
 pub type BlotLength = Int where 0 <= it <= 30, "has to be from 0 to 30"
 
@@ -23,8 +23,49 @@ pub const max_tries = 2000
 
 pub type NoPuzzle = too_few_intervals | none_found
 
+// Whether this is the kind of puzzle that the recipe asks for.
+pub spec fn follows(puzzle: Puzzle, recipe: Recipe) -> Bool {
+  puzzle.limits == recipe.limits
+    and has_length(puzzle, recipe)
+    and has_blot(puzzle.strip, recipe.blot)
+    and meets_as_asked(puzzle.taps, recipe.meet)
+    and is_quickest_first(puzzle.taps)
+}
+
+// The strip is as long as was asked. It's longer only to fit the blot or to rule out a rival.
+spec fn has_length(puzzle: Puzzle, recipe: Recipe) -> Bool {
+  asked = if recipe.length is some(least) { least } else { 2 * recipe.limits.longest + recipe.blot }
+  size = puzzle.strip.size
+  size >= asked
+    and (size == asked
+      or (recipe.blot > 0 and size == recipe.blot + 2)
+      or puzzle.last_rival is not none)
+}
+
+// The blot is one stretch of this length, with a visible second on each side.
+spec fn has_blot(strip: [Cell], length: Int) -> Bool {
+  any blot: Blot {
+    is_blotted_by(strip, blot)
+      and blot.length == length
+      and if length > 0 { blot.first > 1 and blot.first + length <= strip.size }
+  }
+}
+
+spec fn meets_as_asked(taps: [Tap], meet: Meet) -> Bool {
+  match meet {
+    :yes => any second: Second { all_drip(taps, second) }
+    :no => every second: Second { not all_drip(taps, second) }
+    :either => true
+  }
+}
+
+// No two of these taps share an interval, either.
+spec fn is_quickest_first(taps: [Tap]) -> Bool {
+  every i in 1..taps.size { taps[i - 1].interval < taps[i].interval }
+}
+
 pub fn Recipe.make(self) -> Puzzle {
-  claim if succeeds { result.limits == @limits }
+  claim if succeeds { follows(result, self) }
 
   if @limits.longest - @limits.shortest + 1 < @limits.count { fail NoPuzzle.too_few_intervals }
 
@@ -48,8 +89,12 @@ fn Recipe.starting_length(self) -> Length {
 
 // Returns taps with different intervals, the quickest first.
 fn draw_taps(edit rng: random.Rng, limits: Limits, meet: Meet) -> List<Tap> {
-  allowed = List.filled_by(limits.longest - limits.shortest + 1, i => limits.shortest + i)
-  intervals = rng.sample(allowed, limits.count).sorted()
+  claim is_quickest_first(result)
+  claim if meet is :yes {
+    any second: Second { all_drip(result, second) }
+  }
+
+  intervals = draw_intervals(edit rng, limits)
   if meet is not :yes {
     return intervals.map(interval => Tap { interval, first: 1 + rng.below(interval) })
   }
@@ -58,7 +103,20 @@ fn draw_taps(edit rng: random.Rng, limits: Limits, meet: Meet) -> List<Tap> {
   var cycle = 1
   for interval in intervals { cycle *= interval }
   wait = rng.below(cycle)
-  intervals.map(interval => Tap { interval, first: 1 + wait % interval })
+  taps = intervals.map(interval => Tap { interval, first: 1 + wait % interval })
+  prove every i in 0..taps.size { drips(taps[i], 1 + wait) }
+  prove all_drip(taps, 1 + wait)
+  taps
+}
+
+fn draw_intervals(edit rng: random.Rng, limits: Limits) -> List<Int> {
+  claim every i in 1..result.size { result[i - 1] < result[i] }
+
+  allowed = List.filled_by(limits.longest - limits.shortest + 1, i => limits.shortest + i)
+  drawn = rng.sample(allowed, limits.count)
+  prove drawn.all_distinct(interval => interval)
+  proof permutation_distinct(drawn.sorted(), drawn, interval => interval)
+  drawn.sorted()
 }
 
 fn draw_blot(edit rng: random.Rng, blot_length: BlotLength, strip_length: Length) -> Blot {
