@@ -5,8 +5,8 @@ import cli
 import io
 import system
 import ./keys
-import ./puzzles { Length }
-import ./recipes { BlotLength, Meet, NoPuzzle, Recipe, max_tries }
+import ./puzzles { Length, Puzzle }
+import ./recipes { BlotLength, Meet, NoPuzzle, Recipe, follows, max_tries }
 import ./sheets
 import ./taps { Interval, Limits, TapCount }
 
@@ -48,7 +48,20 @@ fn command(recipe: Recipe) -> Text {
 
 type SameFile {}
 
+// Whether a puzzle with this number is what the options ask for.
+spec fn obeys(puzzle: Puzzle, number: u64, options: Options) -> Bool {
+  Options { seed, taps, shortest, longest, blot, length, meet, .. } = options
+  limits = Limits { count: taps, shortest, longest }
+  (seed is none or seed == number)
+    and follows(puzzle, Recipe { seed: number, limits, blot, length, meet })
+}
+
 fn run(options: Options) {
+  claim before sheets.svg(puzzle, number) { obeys(puzzle, number, options) }
+
+  // The key is drawn from the sheet's puzzle, under the same number.
+  claim before keys.svg(puzzle, number, _) { last sheets.svg(puzzle, number) returned _ }
+
   recipe = options.recipe()
   puzzle = recipe.make()
   io.save_or_print(options.out?.path(), add => add(sheets.svg(puzzle, recipe.seed)))
