@@ -25,3 +25,7 @@ test "the sheet prints the limits, and leaves the taps' rows blank" {
   expect ["mark", "blot", "own", "shared", "hidden"].map(kind => sheet.count("class='{kind}'"))
     == [6, 3, 0, 0, 0]
 }
+
+test "the sheet prints the limit on first drops, without which there'd be a second answer" {
+  expect svg(puzzle(1, no_blot), 1).contains("Its first drop is within one interval.")
+}

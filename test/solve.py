@@ -12,6 +12,7 @@ import xml.etree.ElementTree as tree
 from types import SimpleNamespace
 
 SVG = "{http://www.w3.org/2000/svg}"
+NAMES = "ABCDEF"
 
 
 def read_page(path):
@@ -29,6 +30,18 @@ def read_page(path):
                 x = int(shape.get("cx") or re.match(r"M(\d+)", shape.get("d"))[1])
                 row[second_at[min(middle for middle in second_at if middle >= x)]] = shape.get("class")
     return " ".join(text.text for text in root.iter(SVG + "text")), length, rows
+
+
+def read_paragraphs(path):
+    """Returns every line or paragraph of the page's text, apart from the chart's numbers and names."""
+    paragraphs = []
+    for shape in tree.parse(path).getroot():
+        lines = [text.text for text in shape.iter(SVG + "text")]
+        if shape.get("class") in ("bucket", "tap"):
+            assert len(lines) == 1 and re.fullmatch("Bucket|Tap [A-F]", lines[0])
+        elif lines and lines != ["Second"] and shape.get("class") != "seconds":
+            paragraphs.append(" ".join(lines))
+    return paragraphs
 
 
 def numbers(pattern, text):
@@ -72,6 +85,35 @@ def check_options(asked, taps, length, blot, meets, is_lengthened):
 
     least = max(asked.length, asked.blot + 2) if blot else asked.length
     assert least <= length <= 120 and is_lengthened == (length > least)
+
+
+def sheet_words(asked, meets):
+    """Returns all that a sheet may say. This isn't given the taps, so the sheet can't name them."""
+    questions = [[
+        "Find each tap's interval and first drop. Their order doesn't matter.",
+        *(f"Tap {name} drips every ______ seconds, and its first drop is in second ______." for name in NAMES[:asked.taps]),
+    ]]
+    if asked.blot:
+        questions.append(["In which of the blotted seconds, if any, did a drop fall?", "Seconds " + "_" * 40])
+    if meets:
+        questions.append(["After the strip ends, in which second do all the taps next drip together?", "Second " + "_" * 12])
+
+    return [
+        "Untangle the Dripping Taps",
+        f"Puzzle {asked.seed}",
+        f"{asked.taps} taps are dripping into one bucket, each at its own steady pace. The strip has a mark in every"
+        " second when at least one drop fell. Drops that fall together leave just one mark, so the rhythms are"
+        " tangled together.",
+        *["Someone has spilled ink on the strip. The taps kept dripping under the blot."] * bool(asked.blot),
+        # The answer is the only one just because of these limits, which are those that `solutions` keeps to.
+        "The limits",
+        f"• Each tap keeps to one interval, a whole number of seconds from {asked.shortest} to {asked.longest}.",
+        "• Its first drop is within one interval. For an interval of 3, that's second 1, 2 or 3.",
+        f"• Only one set of {asked.taps} taps within these limits makes the marks that you can see.",
+        "The strip, with a row to work out each tap",
+        "Questions",
+        *(line for n, (question, *blanks) in enumerate(questions, 1) for line in [f"{n}. {question}", *blanks]),
+    ]
 
 
 def check(options, can_try_all=True):
@@ -124,6 +166,7 @@ def check(options, can_try_all=True):
         assert (all_drops(rival, length) - blot) ^ marks == {length}
         assert ("which is empty" in story) == (length not in marks)
 
+    assert read_paragraphs("sheet.svg") == sheet_words(asked, meeting is not None)
     check_options(asked, taps, length, blot, meeting is not None, bool(story))
     return meeting is not None, bool(story)
 
