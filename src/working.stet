@@ -1,5 +1,6 @@
 // The key's working, in words, for when the taps coincide or why they don't.
-import ./meetings { meetings, next_meeting, overlap }
+import ./clashes { Clash, find_clash }
+import ./meetings { meetings, next_meeting }
 import ./sheets { letter }
 import ./taps { Tap }
 
@@ -43,18 +44,13 @@ fn drops_through(tap: Tap, last: Int) -> Text {
 
 // Names two taps that never meet, and says why. The taps mustn't all meet.
 pub fn no_meeting(taps: [Tap]) -> Text {
-  for j, b in taps {
-    for i, a in taps[..j] {
-      if overlap(a, b) is not none { continue }
-      factor = a.interval.gcd(b.interval)
-      return "They never do, because {letter(i)} and {letter(j)} never meet. Their intervals,"
-        + " {a.interval} and {b.interval}, are both multiples of {factor}. Divide a drop's second by"
-        + " {factor}, and {letter(i)} always leaves a remainder of {a.first % factor}, while"
-        + " {letter(j)} always leaves {b.first % factor}."
-    }
-  }
+  Clash { a, b, factor } = find_clash(taps)
+    else panic("by the Chinese remainder theorem, taps that never meet have a clash")
 
-  panic("by the Chinese remainder theorem, taps that meet in pairs all meet")
+  "They never do, because {letter(a.index)} and {letter(b.index)} never meet. Their intervals,"
+    + " {a.interval} and {b.interval}, are both multiples of {factor}. Divide a drop's second by"
+    + " {factor}, and {letter(a.index)} always leaves a remainder of {a.remainder}, while"
+    + " {letter(b.index)} always leaves {b.remainder}."
 }
 
 // Joins the items as in "a, b and c".

@@ -19,6 +19,11 @@ test "taps that never meet are told apart by a remainder" {
     == "They never do, because B and C never meet. Their intervals, 6 and 9, are both multiples of 3. Divide a drop's second by 3, and B always leaves a remainder of 1, while C always leaves 0."
 }
 
+test "the reason uses a factor that tells the taps apart, when a smaller one doesn't" {
+  expect no_meeting([tap(8, 5), tap(9, 1), tap(12, 11)])
+    == "They never do, because A and C never meet. Their intervals, 8 and 12, are both multiples of 4. Divide a drop's second by 4, and A always leaves a remainder of 1, while C always leaves 3."
+}
+
 type AllowedTap { interval: Int, first: Int } where 1 <= first <= interval and 2 <= interval <= 30
 
 test "any taps have either a working or a reason" (drawn: [AllowedTap; 6], count: u8) {

@@ -116,6 +116,20 @@ def sheet_words(asked, meets):
     ]
 
 
+def check_reason(key, taps):
+    """Follows the key's reason that the taps never meet, and checks each thing that it says."""
+    a, b, a_interval, b_interval, factor, a_left, b_left = re.search(
+        r"They never do, because (\w) and (\w) never meet\. Their intervals, (\d+) and (\d+), are both multiples of"
+        r" (\d+)\. Divide a drop's second by \5, and \1 always leaves a remainder of (\d+), while \2 always leaves (\d+)\.",
+        key,
+    ).groups()
+    assert a_left != b_left
+    for name, interval, left in [(a, a_interval, a_left), (b, b_interval, b_left)]:
+        tap = taps[NAMES.index(name)]
+        assert tap[0] == int(interval) and tap[0] % int(factor) == 0
+        assert {second % int(factor) for second in drops(tap, 1000)} == {int(left)}
+
+
 def check(options, can_try_all=True):
     """Returns whether the taps meet, and whether the strip was lengthened."""
     command = [os.environ["PROGRAM"], *options.split(), "-o", "sheet.svg", "-k", "key.svg"]
@@ -158,6 +172,8 @@ def check(options, can_try_all=True):
     assert ("next drip together?" in sheet) == (meeting is not None) == ("They never do" not in key)
     if meeting:
         assert numbers(r"next all drip together in second (?:[^=.]*= )?(\d+)\.", key) == [meeting]
+    else:
+        check_reason(key, taps)
 
     story = key.partition("Why the strip is this long")[2]
     if story:
@@ -179,6 +195,7 @@ SETTINGS = [
     "--taps 2 --shortest 2 --longest 30 --length 1",
     "--taps 4 --shortest 2 --longest 12 --blot 8 --meet yes",
     "--taps 5 --shortest 2 --longest 11",
+    "--taps 3 --shortest 8 --longest 30 --meet no",
 ]
 LARGEST = "--taps 6 --shortest 2 --longest 30 --blot 30"
 
