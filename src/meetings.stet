@@ -8,14 +8,20 @@ pub spec fn all_drip(taps: [Tap], second: Int) -> Bool {
   every tap in taps { drips(tap, second) }
 }
 
+// Whether `shared` drips in just the seconds in which all of the taps do.
+pub spec fn are_meetings(shared: Tap, taps: [Tap]) -> Bool {
+  every second: Second { drips(shared, second) == all_drip(taps, second) }
+}
+
+pub spec fn is_next_meeting(next: Int, taps: [Tap], after: Int) -> Bool {
+  next > after
+    and all_drip(taps, next)
+    and every second in after + 1..next { not all_drip(taps, second) }
+}
+
 // Returns the first second after `after` in which all of the taps drip, or none if they never do.
 pub fn next_meeting(taps: [Tap], after: Size) -> Int? {
-  claim if result is some(next) {
-    next > after
-      and all_drip(taps, next)
-      and every second in after + 1..next { not all_drip(taps, second) }
-  }
-
+  claim if result is some(next) { is_next_meeting(next, taps, after) }
   claim if result is none {
     every second: Second { not all_drip(taps, second) }
   }
@@ -46,6 +52,10 @@ pub fn overlap(a: Tap, b: Tap) -> Tap? {
     (drips(a, second) and drips(b, second)) == (result is some(shared) and drips(shared, second))
   }
 
+  claim if result is some(shared) {
+    is_lowest_common_multiple(shared.interval, a.interval, b.interval)
+  }
+
   interval = lowest_common_multiple(a.interval, b.interval)
   first = first_shared_drop(a, b, interval) else {
     prove every second: Second { not (drips(a, second) and drips(b, second)) } by {
@@ -67,7 +77,7 @@ pub fn overlap(a: Tap, b: Tap) -> Tap? {
   shared
 }
 
-spec fn is_lowest_common_multiple(multiple: Int, a: Second, b: Second) -> Bool {
+pub spec fn is_lowest_common_multiple(multiple: Int, a: Second, b: Second) -> Bool {
   multiple >= 1
     and multiple % a == 0
     and multiple % b == 0

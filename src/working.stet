@@ -1,45 +1,81 @@
 // The key's working, in words, for when the taps coincide or why they don't.
 import ./clashes { Clash, find_clash }
-import ./meetings { meetings, next_meeting }
+import ./meetings {
+  are_meetings, is_lowest_common_multiple, is_next_meeting, meetings, next_meeting, overlap,
+}
 import ./sheets { letter }
 import ./taps { Tap }
 
 // Returns a paragraph for each tap that's brought in, and then the answer. The taps have to meet.
 pub fn meeting(taps: [Tap], strip_length: Size) -> List<Text> {
-  var steps = List<Text>()
+  var paragraphs = List<Text>()
   for count in 1..taps.size {
-    before = meeting_of(taps[..count])
-    after = meeting_of(taps[..count + 1])
+    Step { before, added, after } = step(taps, count)
     who = if count == 1 {
       "A drips"
     } else {
       "{listed(List.filled_by(count, i => letter(i)))} meet"
     }
 
-    steps.push(
-      "{who} at {drops_through(before, after.first)} The first of these that {letter(count)} shares"
-        + " is {after.first}. That happens again every {after.interval} seconds, which is the lowest"
-        + " common multiple of {before.interval} and {taps[count].interval}."
+    paragraphs.push(
+      "{who} at {shortened(drops_through(before, after.first))} and so on. The first of these that"
+        + " {letter(count)} shares is {after.first}. That happens again every {after.interval}"
+        + " seconds, which is the lowest common multiple of {before.interval} and {added.interval}."
     )
   }
 
-  all = meeting_of(taps)
-  next = next_meeting(taps, strip_length) else panic("the taps were said to meet")
-  repeats = (next - all.first) / all.interval
+  Answer { all, repeats, next } = answer(taps, strip_length)
   sum = if repeats == 0 { "" } else { "{all.first} + {repeats} × {all.interval} = " }
-  steps
+  paragraphs
     + ["The strip ends at {strip_length}, so they next all drip together in second {sum}{next}."]
 }
 
-fn meeting_of(taps: [Tap]) -> Tap { meetings(taps) else panic("the taps were said to meet") }
+// When some of the taps meet, before and after one more is added to them.
+type Step { before: Tap, added: Tap, after: Tap }
 
-// Lists at least three of a tap's drops, as far as `last`, and leaves out the middle of a long
-// list.
-fn drops_through(tap: Tap, last: Int) -> Text {
+// Adds the next tap to the first `count` of them.
+fn step(taps: [Tap], count: Size) -> Step {
+  claim result.added == taps[count]
+  claim are_meetings(result.before, taps[..count]) and are_meetings(result.after, taps[..count + 1])
+  claim is_lowest_common_multiple(
+    result.after.interval, result.before.interval, result.added.interval,
+  )
+
+  before = meetings(taps[..count]) else never_meet()
+  after = overlap(before, taps[count]) else never_meet()
+  Step { before, added: taps[count], after }
+}
+
+// The next meeting, as a sum from the first one.
+type Answer { all: Tap, repeats: Int, next: Int }
+
+fn answer(taps: [Tap], strip_length: Size) -> Answer {
+  claim are_meetings(result.all, taps)
+  claim result.repeats >= 0
+    and result.all.first + result.repeats * result.all.interval == result.next
+  claim is_next_meeting(result.next, taps, strip_length)
+
+  all = meetings(taps) else never_meet()
+  next = next_meeting(taps, strip_length) else never_meet()
+  Answer { all, repeats: (next - all.first) / all.interval, next }
+}
+
+fn never_meet() -> never { panic("the taps were said to meet") }
+
+// Returns all of a tap's drops up to the second `last`, or its first three if that's more.
+fn drops_through(tap: Tap, last: Int) -> List<Int> {
+  claim result.size >= 3 and result[result.size - 1] + tap.interval > last
+  claim every i in 0..result.size { result[i] == tap.first + i * tap.interval }
+
   count = max((last - tap.first) / tap.interval + 1, 3)
-  drops = List.filled_by(count, i => "{tap.first + i * tap.interval}")
-  shown = if count > 8 { drops[..3] + ["…", drops[count - 1]] } else { drops }
-  "{shown.join(", ")} and so on."
+  List.filled_by(count, i => tap.first + i * tap.interval)
+}
+
+// Leaves out the middle of a long list.
+fn shortened(seconds: [Int]) -> Text {
+  words = seconds.map(second => "{second}")
+  shown = if words.size > 8 { words[..3] + ["…", words[words.size - 1]] } else { words }
+  shown.join(", ")
 }
 
 // Names two taps that never meet, and says why. The taps mustn't all meet.

@@ -116,6 +116,31 @@ def sheet_words(asked, meets):
     ]
 
 
+def check_working(key, taps, length, meeting):
+    """Follows the key's working one tap at a time, and checks each number in it."""
+    steps = re.findall(
+        r"(A drips|A(?:, \w)* and \w meet) at ([\d, …]+) and so on\. The first of these that (\w) shares is (\d+)\."
+        r" That happens again every (\d+) seconds, which is the lowest common multiple of (\d+) and (\d+)\.",
+        key,
+    )
+    assert len(steps) == len(taps) - 1
+
+    cycle, start = taps[0]
+    for count, (who, listed, name, *said) in enumerate(steps, 1):
+        assert "".join(re.findall("[A-F]", who)) == NAMES[:count] and name == NAMES[count]
+        interval, first = taps[count]
+        shared = next(s for s in range(start, cycle * interval + 1, cycle) if s % interval == first % interval)
+        assert [int(number) for number in said] == [shared, math.lcm(cycle, interval), cycle, interval]
+
+        seconds = [str(s) for s in range(start, max(shared, start + 2 * cycle) + 1, cycle)]
+        assert listed.split(", ") == (seconds if len(seconds) <= 8 else [*seconds[:3], "…", seconds[-1]])
+        cycle, start = math.lcm(cycle, interval), shared
+
+    repeats = range(start, meeting + 1, cycle).index(meeting)
+    answer = f"{start} + {repeats} × {cycle} = {meeting}" if repeats else meeting
+    assert f"The strip ends at {length}, so they next all drip together in second {answer}." in key
+
+
 def check_reason(key, taps):
     """Follows the key's reason that the taps never meet, and checks each thing that it says."""
     a, b, a_interval, b_interval, factor, a_left, b_left = re.search(
@@ -172,6 +197,7 @@ def check(options, can_try_all=True):
     assert ("next drip together?" in sheet) == (meeting is not None) == ("They never do" not in key)
     if meeting:
         assert numbers(r"next all drip together in second (?:[^=.]*= )?(\d+)\.", key) == [meeting]
+        check_working(key, taps, length, meeting)
     else:
         check_reason(key, taps)
 
@@ -196,6 +222,7 @@ SETTINGS = [
     "--taps 4 --shortest 2 --longest 12 --blot 8 --meet yes",
     "--taps 5 --shortest 2 --longest 11",
     "--taps 3 --shortest 8 --longest 30 --meet no",
+    "--taps 3 --shortest 8 --longest 30 --meet yes",
 ]
 LARGEST = "--taps 6 --shortest 2 --longest 30 --blot 30"
 
