@@ -3,8 +3,8 @@ import ./charts { Drop, Row }
 import ./pages { Page, gray, label, margin }
 import ./puzzles { Puzzle }
 import ./sheets { letter, questions }
-import ./strips { own_drops, seconds_of }
-import ./taps { has_drop }
+import ./strips { is_own_drop, own_drops, seconds_of }
+import ./taps { drips, has_drop }
 import ./working { listed }
 
 const colors = ["#c2410c", "#15803d", "#7e22ce", "#be185d", "#0e7490", "#854d0e"]
@@ -47,7 +47,7 @@ pub fn svg(puzzle: Puzzle, number: u64, command: Str) -> Text {
 
 fn separate_taps(edit page: Page, puzzle: Puzzle) {
   for index, tap in puzzle.taps {
-    own = own_drops(puzzle.taps, index, puzzle.strip)[0]
+    own = own_mark(puzzle, index)
     page.paragraph(
       "Tap {letter(index)} drips every {tap.interval} seconds from second {tap.first}."
         + " No other tap explains the mark at {own}."
@@ -74,7 +74,35 @@ fn separate_taps(edit page: Page, puzzle: Puzzle) {
   page.y += 22
 }
 
+// Returns the second of a visible mark that only this tap explains.
+fn own_mark(puzzle: Puzzle, index: Size) -> Int {
+  require index < puzzle.taps.size
+  claim is_own_drop(puzzle.taps, index, puzzle.strip, result)
+
+  own_drops(puzzle.taps, index, puzzle.strip)[0]
+}
+
+// Whether it's true, in the legend's words, to show this in a tap's row in this second.
+spec fn is_true_drop(shown: Drop, puzzle: Puzzle, index: Int, second: Int) -> Bool {
+  is_dripping = drips(puzzle.taps[index], second)
+  is_blotted = puzzle.strip[second - 1] == :blotted
+  is_shared = any other in 0..puzzle.taps.size {
+    other != index and drips(puzzle.taps[other], second)
+  }
+
+  match shown {
+    :dry => not is_dripping
+    :hidden => is_dripping and is_blotted
+    :own => is_dripping and not is_blotted and not is_shared
+    :shared => is_dripping and not is_blotted and is_shared
+  }
+}
+
 fn row(puzzle: Puzzle, index: Size) -> Row {
+  require index < puzzle.taps.size
+  claim result.drops.size == puzzle.strip.size
+  claim every at in 0..puzzle.strip.size { is_true_drop(result.drops[at], puzzle, index, at + 1) }
+
   own = own_drops(puzzle.taps, index, puzzle.strip)
   drops = List.filled_by(puzzle.strip.size, at => {
     if not puzzle.taps[index].drips_at(at + 1) { return Drop.dry }
@@ -85,8 +113,20 @@ fn row(puzzle: Puzzle, index: Size) -> Row {
   Row { name: "Tap {letter(index)}", color: colors[index], drops }
 }
 
+// Returns the blotted seconds in which a drop fell.
+fn hidden_marks(puzzle: Puzzle) -> List<Int> {
+  claim every second: Int {
+    result.has(second)
+      == (1 <= second <= puzzle.strip.size
+        and puzzle.strip[second - 1] == :blotted
+        and any tap in puzzle.taps { drips(tap, second) })
+  }
+
+  seconds_of(puzzle.strip, :blotted).filter(second => has_drop(puzzle.taps, second))
+}
+
 fn under_the_blot(puzzle: Puzzle) -> Text {
-  hidden = seconds_of(puzzle.strip, :blotted).filter(second => has_drop(puzzle.taps, second))
+  hidden = hidden_marks(puzzle)
   match hidden {
     [] => "No drop fell under the blot."
     [only] => "The blot hides a mark in second {only}."

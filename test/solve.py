@@ -207,6 +207,15 @@ def check(options, can_try_all=True):
         assert len(rival) <= count and all(shortest <= interval <= longest for interval, _ in rival)
         assert (all_drops(rival, length) - blot) ^ marks == {length}
         assert ("which is empty" in story) == (length not in marks)
+        assert all(1 <= first <= interval for interval, first in rival)
+        assert ("with fewer taps" in story) == (len(rival) < count)
+        assert ("no drops at all" in story) == (not rival)
+        assert numbers(r"mark in second (\d+)", story) == [length]
+
+    # The key numbers its answers as the sheet does its questions.
+    answers = ["The taps", *["Under the blot"] * bool(blot), *["When they all drip together"] * bool(meeting)]
+    headings = [line for line in read_paragraphs("key.svg") if re.match(r"\d\. ", line)]
+    assert headings == [f"{n}. {answer}" for n, answer in enumerate(answers, 1)]
 
     assert read_paragraphs("sheet.svg") == sheet_words(asked, meeting is not None)
     check_options(asked, taps, length, blot, meeting is not None, bool(story))
