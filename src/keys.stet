@@ -10,7 +10,7 @@ import ./working { listed }
 const colors = ["#c2410c", "#15803d", "#7e22ce", "#be185d", "#0e7490", "#854d0e"]
 
 // `command` is the command line that makes this puzzle again.
-pub fn svg(puzzle: Puzzle, number: u64, command: Str) -> Text {
+pub fn svg(puzzle: Puzzle, number: u64, command: Str) -> Text uses nothing {
   var page = Page.new(sheets.title, "Key to puzzle {number}")
   asked = questions(puzzle)
   for at, question in asked {

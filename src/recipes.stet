@@ -64,7 +64,8 @@ spec fn is_quickest_first(taps: [Tap]) -> Bool {
   every i in 1..taps.size { taps[i - 1].interval < taps[i].interval }
 }
 
-pub fn Recipe.make(self) -> Puzzle {
+// This uses no port, so nothing but the recipe can change the puzzle.
+pub fn Recipe.make(self) -> Puzzle uses nothing {
   claim if succeeds { follows(result, self) }
 
   if @limits.longest - @limits.shortest + 1 < @limits.count { fail NoPuzzle.too_few_intervals }

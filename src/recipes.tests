@@ -10,6 +10,24 @@ test "a seed makes the same taps again, and other seeds make others" {
   expect Set.of(made).size == 20
 }
 
+// Returns the puzzle's taps, its length and its blotted seconds.
+fn outline(recipe: Recipe) -> (List<(Int, Int)>, Int, List<Int>) {
+  puzzle = recipe.make()
+  taps: List<(Int, Int)> = puzzle.taps.map(tap => (tap.interval, tap.first))
+  (taps, puzzle.strip.size, seconds_of(puzzle.strip, :blotted))
+}
+
+// A printed key has the command that makes its puzzle again, so these mustn't change.
+test "a seed makes the puzzle that it made in the first version" {
+  expect outline(Recipe { seed: 7, limits: usual }) == ([(5, 5), (8, 8), (10, 9)], 20, [])
+  expect outline(Recipe { seed: 7, limits: usual, blot: 4, meet: :yes })
+    == ([(4, 1), (5, 3), (9, 1)], 24, [4, 5, 6, 7])
+
+  limits = Limits { count: 4, shortest: 5, longest: 14 }
+  expect outline(Recipe { seed: 3, limits, blot: 6, length: 9, meet: :no })
+    == ([(5, 3), (6, 3), (8, 2), (11, 8)], 30, [3, 4, 5, 6, 7, 8])
+}
+
 test "the usual limits always give the puzzle that was asked for" (
   seed: u64,
   blot: BlotLength,

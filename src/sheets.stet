@@ -28,7 +28,7 @@ pub fn questions(puzzle: Puzzle) -> List<Question> {
 
 pub fn letter(index: Size) -> Text { "ABCDEF"[index..index + 1] }
 
-pub fn svg(puzzle: Puzzle, number: u64) -> Text {
+pub fn svg(puzzle: Puzzle, number: u64) -> Text uses nothing {
   draw(number, puzzle.limits, puzzle.strip, questions(puzzle))
 }
 

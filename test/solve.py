@@ -217,6 +217,7 @@ def check(options, can_try_all=True):
     headings = [line for line in read_paragraphs("key.svg") if re.match(r"\d\. ", line)]
     assert headings == [f"{n}. {answer}" for n, answer in enumerate(answers, 1)]
 
+    assert read_options(key.partition("Made by: drips ")[2]) == asked
     assert read_paragraphs("sheet.svg") == sheet_words(asked, meeting is not None)
     check_options(asked, taps, length, blot, meeting is not None, bool(story))
     return meeting is not None, bool(story)
