@@ -64,6 +64,34 @@ test "a file that can't be saved is reported" with scenarios {
   })
 }
 
+test "the sheet stays if the key can't be saved, and no key is saved without its sheet"
+    with scenarios {
+  with_tool(() => {
+    expect run_command("--seed 7 -o sheet.svg -k missing/key.svg")
+      == refusal(3, "couldn't write \"missing/key.svg\": no such file or folder")
+    expect read_file("sheet.svg") == run_command("--seed 7").stdout
+
+    expect run_command("-o missing/sheet.svg -k key.svg").exit_code == 3
+    expect read_file("key.svg") is none
+  })
+}
+
+test "a new puzzle replaces both of the old one's files" with scenarios {
+  with_tool(() => {
+    expect run_command("--seed 7 -o fresh.svg -k fresh-key.svg") == CommandResult {}
+    expect run_command("--seed 8 --length 120 -o sheet.svg -k key.svg") == CommandResult {}
+    expect run_command("--seed 7 -o sheet.svg -k key.svg") == CommandResult {}
+    expect read_file("sheet.svg") == read_file("fresh.svg")
+    expect read_file("key.svg") == read_file("fresh-key.svg")
+  })
+}
+
+test "with no seed, each run makes another puzzle" with scenarios {
+  with_tool(() => {
+    expect Set.of(List.filled_by(4, _ => run_command("").stdout)).size == 4
+  })
+}
+
 test "the command on a key makes the same sheet and key again" with scenarios {
   options = each("", "--taps 4 --shortest 5 --longest 14 --blot 6 --length 50 --meet yes")
   with_tool(() => {
