@@ -62,7 +62,6 @@ pub fn lengthen(taps: [Tap], limits: Limits, length: Length, blot: Blot) -> Puzz
   while find_rival(taps, strip, limits) is some(rival) {
     invariant length <= strip.size <= max_length and explains(taps, strip)
     invariant is_blotted_by(strip, blot)
-    invariant (strip.size > length) == (last_rival is not none)
     invariant if last_rival is some(last) { is_last_rival(last, taps, strip, limits) }
 
     strip = record(taps, try first_difference(taps, rival, strip.size), blot)
@@ -70,10 +69,6 @@ pub fn lengthen(taps: [Tap], limits: Limits, length: Length, blot: Blot) -> Puzz
   }
 
   for index in 0..taps.size {
-    invariant every i in 0..index {
-      any second: Int { is_own_drop(taps, i, strip, second) }
-    }
-
     if own_drops(taps, index, strip).is_empty() { return none }
   }
 

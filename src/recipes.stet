@@ -3,7 +3,7 @@ import random
 import ./meetings { all_drip, meetings }
 import ./puzzles { Length, Puzzle, lengthen }
 import ./strips { Blot, Cell, is_blotted_by, no_blot }
-import ./taps { Limits, Second, Tap, drips }
+import ./taps { Limits, Second, Tap }
 
 pub type BlotLength = Int where 0 <= it <= 30, "has to be from 0 to 30"
 
@@ -105,8 +105,7 @@ fn draw_taps(edit rng: random.Rng, limits: Limits, meet: Meet) -> List<Tap> {
   for interval in intervals { cycle *= interval }
   wait = rng.below(cycle)
   taps = intervals.map(interval => Tap { interval, first: 1 + wait % interval })
-  prove every i in 0..taps.size { drips(taps[i], 1 + wait) }
-  prove all_drip(taps, 1 + wait)
+  prove all_drip(taps, 1 + wait)  // This is the second that they share.
   taps
 }
 
@@ -114,10 +113,7 @@ fn draw_intervals(edit rng: random.Rng, limits: Limits) -> List<Int> {
   claim every i in 1..result.size { result[i - 1] < result[i] }
 
   allowed = List.filled_by(limits.longest - limits.shortest + 1, i => limits.shortest + i)
-  drawn = rng.sample(allowed, limits.count)
-  prove drawn.all_distinct(interval => interval)
-  proof permutation_distinct(drawn.sorted(), drawn, interval => interval)
-  drawn.sorted()
+  rng.sample(allowed, limits.count).sorted()
 }
 
 fn draw_blot(edit rng: random.Rng, blot_length: BlotLength, strip_length: Length) -> Blot {
