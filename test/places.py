@@ -1,0 +1,64 @@
+#!/usr/bin/env python3
+"""Sends the sheet and the key to one file, or to two, in every pair of the ways to name a file.
+
+With two files, each holds its own page and nothing else. With one, it holds the sheet and nothing
+else, and the program says that the key wasn't saved.
+"""
+import itertools
+import subprocess
+import tempfile
+from pathlib import Path
+from typing import NamedTuple
+
+
+class Way(NamedTuple):
+    """How a shell sends a page to the file {0}."""
+
+    name: str | None  # what the option says, or None to leave it out
+    stdout: str = ""  # where standard output goes
+    setup: str = ":"
+
+
+STREAMS = ["> {0}", ">> {0}", "| cat > {0}"]
+WAYS = [
+    Way("{0}"),
+    Way("folder/../{0}", setup="mkdir -p folder"),
+    Way("link-{0}", setup="ln -sf {0} link-{0}"),
+    *(Way(name, stdout) for name in ["/dev/stdout", "/dev/fd/1"] for stdout in STREAMS),
+]
+PRINTED = [Way(None, stdout) for stdout in STREAMS]
+
+
+def run(sheet, sheet_file, key, key_file, exists):
+    """Returns the shell's line, and its outcome: the exit code, the message and what each file holds."""
+    out = f"--out {sheet.name.format(sheet_file)}" if sheet.name else ""
+    stdout = sheet.stdout.format(sheet_file) or key.stdout.format(key_file)
+    script = "; ".join([
+        f"touch {sheet_file} {key_file}" if exists else ":",
+        sheet.setup.format(sheet_file),
+        key.setup.format(key_file),
+        f'"$PROGRAM" --seed 7 {out} --key {key.name.format(key_file)} {stdout}',
+    ])
+    with tempfile.TemporaryDirectory(dir=".") as folder:
+        done = subprocess.run(["bash", "-o", "pipefail", "-c", script], cwd=folder, capture_output=True, timeout=60)
+        files = {file.name: file.read_bytes() for file in Path(folder).glob("?.svg")}
+    return script, (done.returncode, done.stderr, files)
+
+
+_, (_, _, PAGES) = run(WAYS[0], "a.svg", WAYS[0], "b.svg", exists=False)
+assert b"Puzzle 7" in PAGES["a.svg"] and b"Key to puzzle 7" in PAGES["b.svg"]
+REFUSED = (2, b"drips: --key and --out are the same file, so the key wasn't saved\n", {"a.svg": PAGES["a.svg"]})
+
+wrong = []
+for sheet, key, key_file, exists in itertools.product(WAYS + PRINTED, WAYS, ["a.svg", "b.svg"], [False, True]):
+    is_shared = key_file == "a.svg"
+    if sheet.stdout and key.stdout:
+        if not is_shared or sheet.stdout != key.stdout:
+            continue  # There's only one standard output.
+    elif is_shared and "|" in sheet.stdout + key.stdout:
+        continue  # No program can see where the far end of a pipe saves.
+
+    script, outcome = run(sheet, "a.svg", key, key_file, exists)
+    if outcome != (REFUSED if is_shared else (0, b"", PAGES)):
+        wrong.append(f"exit {outcome[0]}: {script}")
+assert not wrong, "\n".join([*wrong, f"{len(wrong)} ways went wrong"])
