@@ -4,7 +4,6 @@
 - **Which starting points are allowed?** The spec doesn't say. Seconds are numbered from 1, and the taps were dripping before the strip began, so a first drop falls from second 1 to the tap's interval. The sheet prints this limit.
 - **"Next" after when?** It's taken to mean the first second after the strip's last, even if the taps also coincide on the strip.
 - **Is there sound?** The spec gives WAV as the format for sound, but describes only pictures. The program makes only SVG.
-- **Should `drips --key a.svg > a.svg` be refused?** Today the key replaces the printed sheet, and the exit code is 0. To notice, the program would have to be allowed to look at /dev/stdout, and package.stet allows it only the files that its options name.
 
 ## Rules that must always hold
 1. My puzzle has one answer: no other set of taps within the printed limits makes the marks that I can see, whatever their order.
@@ -22,4 +21,5 @@
 - If the strip was lengthened, the key names the rival that its last second rules out.
 - The key ends with the command that makes the puzzle again, in later versions too. The sheet has only its number.
 - A page is as wide as A4, and grows taller than A4 if many taps and a long strip need the room.
-- Files are replaced without asking. The sheet is saved before the key, and stays if the key can't be saved. If the sheet can't be saved, the key isn't either. If `--key` names the same file as `--out`, that file holds the sheet, and the exit code is 2.
+- Files are replaced without asking. The sheet is saved before the key, and stays if the key can't be saved. If the sheet can't be saved, the key isn't either.
+- If `--key` leads to the file, pipe or device that the sheet is saved or printed to, even by a link, only the sheet goes there, and the exit code is 2. The program can't see past a pipe, so `drips --key a.svg | cat > a.svg` isn't caught.

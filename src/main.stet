@@ -64,13 +64,22 @@ fn run(options: Options) {
 
   recipe = options.recipe()
   puzzle = recipe.make()
+  replaced = if options.out is some(out) { io.stat(out.path()) } else { none }
   io.save_or_print(options.out?.path(), add => add(sheets.svg(puzzle, recipe.seed)))
 
   // Two names can only be compared once the file exists. The sheet is saved first, so a file that's
   // named twice never holds the answers.
   key = options.key else return
-  if options.out is some(out) and io.is_same_file(out.path(), key.path()) { fail SameFile {} }
+  if is_sheets_file(key.path(), options.out?.path(), replaced) { fail SameFile {} }
   io.save_or_print(key.path(), add => add(keys.svg(puzzle, recipe.seed, command(recipe))))
+}
+
+// Whether the key would go where the sheet was saved or printed, or to the file that the sheet
+// replaced. A name such as /dev/stdout still leads to that one, and a key there would be lost.
+fn is_sheets_file(key: Path, out: Path?, replaced: io.Stat?) -> Bool {
+  file = io.stat(key) else return false
+  sheet = io.stat(out else "/dev/stdout")
+  [sheet, replaced].any(other => other is some(stat) and stat.is_same_file(file))
 }
 
 fn report(exit_code: u8, message: Str) -> u8 {
@@ -93,7 +102,7 @@ fn main() -> u8 {
           "found no puzzle in {max_tries} tries: allow more intervals, or fewer taps, or change --meet",
         )
       }
-      SameFile(_) => report(2, "--key and --out are the same file, so the key wasn't saved")
+      SameFile(_) => report(2, "--key is the same file as the sheet, so the key wasn't saved")
       io.Error(e) => report(3, "couldn't write {e}")
     }
   }

@@ -106,7 +106,7 @@ test "the command on a key makes the same sheet and key again" with scenarios {
 test "the key never takes the sheet's place" with scenarios {
   with_tool(() => {
     expect run_command("--seed 7 -o a.svg -k ./a.svg")
-      == refusal(2, "--key and --out are the same file, so the key wasn't saved")
+      == refusal(2, "--key is the same file as the sheet, so the key wasn't saved")
     expect read_file("a.svg") == run_command("--seed 7").stdout
   })
 }

@@ -47,7 +47,7 @@ def run(sheet, sheet_file, key, key_file, exists):
 
 _, (_, _, PAGES) = run(WAYS[0], "a.svg", WAYS[0], "b.svg", exists=False)
 assert b"Puzzle 7" in PAGES["a.svg"] and b"Key to puzzle 7" in PAGES["b.svg"]
-REFUSED = (2, b"drips: --key and --out are the same file, so the key wasn't saved\n", {"a.svg": PAGES["a.svg"]})
+REFUSED = (2, b"drips: --key is the same file as the sheet, so the key wasn't saved\n", {"a.svg": PAGES["a.svg"]})
 
 wrong = []
 for sheet, key, key_file, exists in itertools.product(WAYS + PRINTED, WAYS, ["a.svg", "b.svg"], [False, True]):
