@@ -47,6 +47,17 @@ test "the usual limits always give the puzzle that was asked for" (
   }
 }
 
+// Only 4 of the 210 choices of intervals will do, as none may be a multiple of another.
+test "limits that allow few puzzles still give one" {
+  limits = Limits { count: 6, shortest: 2, longest: 11 }
+  puzzle = Recipe { seed: u64(each(0..100)), limits, meet: :yes }.make()
+  intervals: List<Int> = puzzle.taps.map(tap => tap.interval)
+  expect intervals is [4, 5, 6, 7, 9, 11]
+    | [4, 6, 7, 9, 10, 11]
+    | [5, 6, 7, 8, 9, 11]
+    | [6, 7, 8, 9, 10, 11]
+}
+
 test "limits that allow no puzzle are refused" {
   expect Recipe {
     seed: 1,
