@@ -4,6 +4,8 @@
 - **Which starting points are allowed?** The spec doesn't say. Seconds are numbered from 1, and the taps were dripping before the strip began, so a first drop falls from second 1 to the tap's interval. The sheet prints this limit.
 - **"Next" after when?** It's taken to mean the first second after the strip's last, even if the taps also coincide on the strip.
 - **Is there sound?** The spec gives WAV as the format for sound, but describes only pictures. The program makes only SVG.
+- **Should a puzzle's number tell it from every other?** Today it's just the seed, so `--seed 7` and `--seed 7 --meet yes` print different strips with the same limits, both as "Puzzle 7", and their keys are easy to mix up. A sheet doesn't show `--meet` or `--length`, so a lost key can't always be made again from it. A short code for the options beside the number would mend both.
+- **Should a sheet always fit on A4?** Today it grows, to half as tall again for 6 taps and a long strip, and has to be shrunk or split to print. With `--taps 6 --longest 16`, about a quarter of the sheets are too tall. The program could instead choose other taps, or make two pages.
 
 ## Rules that must always hold
 1. My puzzle has one answer: no other set of taps within the printed limits makes the marks that I can see, whatever their order.
