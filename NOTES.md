@@ -1,11 +1,7 @@
 # Notes
 
 ## Open questions about the spec
-- **Which starting points are allowed?** The spec doesn't say. Seconds are numbered from 1, and the taps were dripping before the strip began, so a first drop falls from second 1 to the tap's interval. The sheet prints this limit.
-- **"Next" after when?** It's taken to mean the first second after the strip's last, even if the taps also coincide on the strip.
-- **Is there sound?** The spec gives WAV as the format for sound, but describes only pictures. The program makes only SVG.
-- **Should a puzzle's number tell it from every other?** Today it's just the seed, so `--seed 7` and `--seed 7 --meet yes` print different strips with the same limits, both as "Puzzle 7", and their keys are easy to mix up. A sheet doesn't show `--meet` or `--length`, so a lost key can't always be made again from it. A short code for the options beside the number would mend both.
-- **Should a sheet always fit on A4?** Today it grows, to half as tall again for 6 taps and a long strip, and has to be shrunk or split to print. With `--taps 6 --longest 16`, about a quarter of the sheets are too tall. The program could instead choose other taps, or make two pages.
+None.
 
 ## Rules that must always hold
 1. My puzzle has one answer: no other set of taps within the printed limits makes the marks that I can see, whatever their order.
@@ -13,9 +9,14 @@
 3. The strip tells the truth: outside the blot, a second has a mark exactly when some tap drips.
 4. I'm asked when all the taps coincide only if they really will, and the key names the very next time.
 5. The key answers my sheet, and my sheet doesn't give away the taps or what's under the blot.
-6. The same seed and options make the same puzzle again.
+6. The same seed and options, or the same code, make the same taps, strip and answers again, in later versions too.
+7. Two different puzzles never have the same code, and the code on my sheet is all that I need to make that sheet and its key again.
+8. Everything on a sheet or a key lies within one page.
 
 ## Other rules that a user would notice
+- Seconds are numbered from 1, and a first drop falls from second 1 to the tap's interval. The sheet prints this limit.
+- The taps' "next" meeting is the first after the strip's last second, even if they also coincide on the strip.
+- There's no sound.
 - A set with fewer taps counts as a rival, and so does one in which two taps share an interval.
 - A puzzle's own taps have different intervals, so there must be at least as many intervals as taps. The solver isn't told this, and doesn't need it. The key lists the quickest tap first.
 - Taps that a strip of 120 seconds can't single out are replaced by others. After 2,000 tries the program gives up and saves nothing. Some limits allow no puzzle: with `--meet yes`, no interval can be a multiple of another.
