@@ -110,3 +110,27 @@ test "the key never takes the sheet's place" with scenarios {
     expect read_file("a.svg") == run_command("--seed 7").stdout
   })
 }
+
+// Returns the rest of the line of text that begins with these words.
+fn rest_of_line(page: Str, words: Str) -> Text {
+  rest = page.cut_text(">{words}").1 else panic("the page has no such line")
+  rest.cut('<').0
+}
+
+fn saved(path: Str) -> Text { read_file(path) else panic("the page wasn't saved") }
+
+test "two puzzles from one seed have different names" with scenarios {
+  with_tool(() => {
+    expect run_command("--seed 7 --out plain.svg --key plain-key.svg") == CommandResult {}
+    expect run_command("--seed 7 --meet yes --out a.svg --key a-key.svg") == CommandResult {}
+    expect rest_of_line(saved("plain.svg"), "Puzzle ") == "7"
+    expect rest_of_line(saved("plain-key.svg"), "Key to puzzle ") == "7"
+    expect rest_of_line(saved("a.svg"), "Puzzle ") == "7-MY"
+    expect rest_of_line(saved("a-key.svg"), "Key to puzzle ") == "7-MY"
+
+    key = saved("a-key.svg")
+    expect key.contains("Tap A drips every 5 seconds from second 1.")
+    expect key.contains("Tap B drips every 6 seconds from second 2.")
+    expect key.contains("Tap C drips every 8 seconds from second 8.")
+  })
+}
