@@ -74,6 +74,21 @@ def read_options(options):
     return SimpleNamespace(**{"length": 2 * asked["longest"] + asked["blot"], **asked})
 
 
+def code_for(options):
+    """Returns the puzzle's code, as README.md says to write it."""
+    asked = read_options(options)
+    parts = [
+        (asked.taps != 3, f"T{asked.taps}"),
+        (asked.shortest != 3, f"S{asked.shortest}"),
+        (asked.longest != 10, f"L{asked.longest}"),
+        (asked.blot != 0, f"B{asked.blot}"),
+        ("--length" in options, f"N{asked.length}"),
+        (asked.meet == "yes", "MY"),
+        (asked.meet == "no", "MN"),
+    ]
+    return "-".join([str(asked.seed), *(part for is_there, part in parts if is_there)])
+
+
 def check_options(asked, taps, length, blot, meets, is_lengthened):
     intervals = [interval for interval, _ in taps]
     assert intervals == sorted(set(intervals))
@@ -87,7 +102,7 @@ def check_options(asked, taps, length, blot, meets, is_lengthened):
     assert least <= length <= 120 and is_lengthened == (length > least)
 
 
-def sheet_words(asked, meets):
+def sheet_words(code, asked, meets):
     """Returns all that a sheet may say. This isn't given the taps, so the sheet can't name them."""
     questions = [[
         "Find each tap's interval and first drop. Their order doesn't matter.",
@@ -100,7 +115,7 @@ def sheet_words(asked, meets):
 
     return [
         "Untangle the Dripping Taps",
-        f"Puzzle {asked.seed}",
+        f"Puzzle {code}",
         f"{asked.taps} taps are dripping into one bucket, each at its own steady pace. The strip has a mark in every"
         " second when at least one drop fell. Drops that fall together leave just one mark, so the rhythms are"
         " tangled together.",
@@ -159,7 +174,7 @@ def check(options, can_try_all=True):
     """Returns whether the taps meet, and whether the strip was lengthened."""
     command = [os.environ["PROGRAM"], *options.split(), "-o", "sheet.svg", "-k", "key.svg"]
     subprocess.run(command, check=True, timeout=60)
-    asked = read_options(options)
+    asked, code = read_options(options), code_for(options)
     sheet, length, sheet_rows = read_page("sheet.svg")
     key, key_length, key_rows = read_page("key.svg")
     bucket = sheet_rows.pop("Bucket")
@@ -171,7 +186,7 @@ def check(options, can_try_all=True):
     [count] = numbers(r"(\d+) taps are dripping", sheet)
     shortest, longest = numbers(r"seconds from (\d+) to (\d+)", sheet)
     assert (count, shortest, longest) == (asked.taps, asked.shortest, asked.longest)
-    assert numbers(r"Puzzle (\d+)", sheet) == numbers(r"Key to puzzle (\d+)", key) == [asked.seed]
+    assert re.findall(r"Puzzle (\S+)", sheet) == re.findall(r"Key to puzzle (\S+)", key) == [code]
     taps = [tuple(numbers(rf"{name} drips every (\d+) seconds from second (\d+)", key)) for name in key_rows]
     assert len(taps) == len(sheet_rows) == count
     assert all(shortest <= interval <= longest and 1 <= first <= interval for interval, first in taps)
@@ -218,7 +233,7 @@ def check(options, can_try_all=True):
     assert headings == [f"{n}. {answer}" for n, answer in enumerate(answers, 1)]
 
     assert read_options(key.partition("Made by: drips ")[2]) == asked
-    assert read_paragraphs("sheet.svg") == sheet_words(asked, meeting is not None)
+    assert read_paragraphs("sheet.svg") == sheet_words(code, asked, meeting is not None)
     check_options(asked, taps, length, blot, meeting is not None, bool(story))
     return meeting is not None, bool(story)
 
