@@ -1,5 +1,6 @@
 // The key: the taps in separate rows, and the working for each of the sheet's questions.
 import ./charts { Drop, Row }
+import ./codes { Code }
 import ./pages { Page, gray, label, margin }
 import ./puzzles { Puzzle }
 import ./sheets { letter, questions }
@@ -10,8 +11,8 @@ import ./working { listed }
 const colors = ["#c2410c", "#15803d", "#7e22ce", "#be185d", "#0e7490", "#854d0e"]
 
 // `command` is the command line that makes this puzzle again.
-pub fn svg(puzzle: Puzzle, number: u64, command: Str) -> Text uses nothing {
-  var page = Page.new(sheets.title, "Key to puzzle {number}")
+pub fn svg(puzzle: Puzzle, code: Code, command: Str) -> Text uses nothing {
+  var page = Page.new(sheets.title, "Key to puzzle {code}")
   asked = questions(puzzle)
   for at, question in asked {
     match question {

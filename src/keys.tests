@@ -32,10 +32,10 @@ test "the key names the last rival, if there was one" {
 }
 
 test "the key numbers its answers as the sheet does, and explains a question that isn't asked" {
-  meets = svg(puzzle(pair, 16, Blot { first: 2, length: 3 }), 1, "")
+  meets = svg(puzzle(pair, 16, Blot { first: 2, length: 3 }), Code { seed: 1 }, "")
   expect meets.contains("2. Under the blot") and meets.contains("3. When they all drip together")
   expect not meets.contains("They never do")
 
-  apart = svg(puzzle([tap(4, 1), tap(6, 2)], 16, no_blot), 1, "")
+  apart = svg(puzzle([tap(4, 1), tap(6, 2)], 16, no_blot), Code { seed: 1 }, "")
   expect apart.contains("They never do") and not apart.contains("When they all drip together")
 }

@@ -4,6 +4,7 @@
 import cli
 import io
 import system
+import ./codes { Code }
 import ./keys
 import ./puzzles { Length, Puzzle }
 import ./recipes { BlotLength, Meet, NoPuzzle, Recipe, follows, max_tries }
@@ -15,7 +16,7 @@ import ./taps { Interval, Limits, TapCount }
 data Options {
   out: cli.File?,          // save the puzzle here instead of printing it
   key: cli.File?,          // save the key here
-  seed: u64?,              // the puzzle's number, which is random if it's left out
+  seed: u64?,              // the code's first number, which is random if it's left out
   taps: TapCount = 3,      // how many taps drip
   shortest: Interval = 3,  // the shortest interval that's allowed, in seconds
   longest: Interval = 10,  // the longest interval that's allowed, in seconds
@@ -28,10 +29,12 @@ Options is cli.Cli {
   out as "-o --out FILE", key as "-k --key FILE", meet as "--meet"
 }
 
-fn Options.recipe(self) -> Recipe {
-  Recipe {
+fn Options.code(self) -> Code {
+  Code {
     seed: @seed else u64(Random.below(1_000_000)),
-    limits: Limits { count: @taps, shortest: @shortest, longest: @longest },
+    taps: @taps,
+    shortest: @shortest,
+    longest: @longest,
     blot: @blot,
     length: @length,
     meet: @meet,
@@ -48,30 +51,32 @@ fn command(recipe: Recipe) -> Text {
 
 type SameFile {}
 
-// Whether a puzzle with this number is what the options ask for.
-spec fn obeys(puzzle: Puzzle, number: u64, options: Options) -> Bool {
+// Whether a puzzle and its code are what the options ask for.
+spec fn obeys(puzzle: Puzzle, code: Code, options: Options) -> Bool {
   Options { seed, taps, shortest, longest, blot, length, meet, .. } = options
   limits = Limits { count: taps, shortest, longest }
-  (seed is none or seed == number)
-    and follows(puzzle, Recipe { seed: number, limits, blot, length, meet })
+  (seed is none or seed == code.seed)
+    and code == Code { seed: code.seed, taps, shortest, longest, blot, length, meet }
+    and follows(puzzle, Recipe { seed: code.seed, limits, blot, length, meet })
 }
 
 fn run(options: Options) {
-  claim before sheets.svg(puzzle, number) { obeys(puzzle, number, options) }
+  claim before sheets.svg(puzzle, code) { obeys(puzzle, code, options) }
 
-  // The key is drawn from the sheet's puzzle, under the same number.
-  claim before keys.svg(puzzle, number, _) { last sheets.svg(puzzle, number) returned _ }
+  // The key is drawn from the sheet's puzzle, under the same code.
+  claim before keys.svg(puzzle, code, _) { last sheets.svg(puzzle, code) returned _ }
 
-  recipe = options.recipe()
+  code = options.code()
+  recipe = code.recipe()
   puzzle = recipe.make()
   replaced = if options.out is some(out) { io.stat(out.path()) } else { none }
-  io.save_or_print(options.out?.path(), add => add(sheets.svg(puzzle, recipe.seed)))
+  io.save_or_print(options.out?.path(), add => add(sheets.svg(puzzle, code)))
 
   // Two names can only be compared once the file exists. The sheet is saved first, so a file that's
   // named twice never holds the answers.
   key = options.key else return
   if is_sheets_file(key.path(), options.out?.path(), replaced) { fail SameFile {} }
-  io.save_or_print(key.path(), add => add(keys.svg(puzzle, recipe.seed, command(recipe))))
+  io.save_or_print(key.path(), add => add(keys.svg(puzzle, code, command(recipe))))
 }
 
 // Whether the key would go where the sheet was saved or printed, or to the file that the sheet

@@ -1,6 +1,7 @@
 // The sheet that the solver gets.
 import markup
 import ./charts { Drop, Row }
+import ./codes { Code }
 import ./meetings { all_drip, next_meeting }
 import ./pages { Page, drop, gray, ink, label, margin, pale_water, text_width, water }
 import ./puzzles { Puzzle }
@@ -28,13 +29,13 @@ pub fn questions(puzzle: Puzzle) -> List<Question> {
 
 pub fn letter(index: Size) -> Text { "ABCDEF"[index..index + 1] }
 
-pub fn svg(puzzle: Puzzle, number: u64) -> Text uses nothing {
-  draw(number, puzzle.limits, puzzle.strip, questions(puzzle))
+pub fn svg(puzzle: Puzzle, code: Code) -> Text uses nothing {
+  draw(code, puzzle.limits, puzzle.strip, questions(puzzle))
 }
 
 // This isn't given the taps, so it can't give them away.
-fn draw(number: u64, limits: Limits, strip: [Cell], asked: [Question]) -> Text {
-  var page = Page.new(title, "Puzzle {number}")
+fn draw(code: Code, limits: Limits, strip: [Cell], asked: [Question]) -> Text {
+  var page = Page.new(title, "Puzzle {code}")
   page.add(picture(limits.count))
   page.y += 18
   page.paragraph(
