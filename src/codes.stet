@@ -33,9 +33,40 @@ pub Code is Shown {
   }
 }
 
-pub fn Code.recipe(self) -> Recipe {
-  require @shortest <= @longest
+pub Code is FromText {
+  misfit = "has to be a code as it's printed on a sheet, such as 7 or 7-T4-MY"
 
+  fn read(text: Str) -> Code? {
+    capitals = text.upper_ascii()
+    parts = capitals.split('-').list()
+    var code = Code { seed: try parts[0].to_u64() }
+    for part in parts[1..] { code = try with_part(code, part) }
+
+    // This refuses a part that's out of order, repeated, at its default or padded with zeros.
+    if code.text() == capitals { code } else { none }
+  }
+}
+
+fn with_part(code: Code, part: Str) -> Code? {
+  if part == "MY" { return Code { ..code, meet: :yes } }
+  if part == "MN" { return Code { ..code, meet: :no } }
+
+  letter = try part.get(0)
+  number = try part.bytes[1..].parse_digits(10)
+  match letter {
+    'T' => Code { ..code, taps: try TapCount.of(number) }
+    'S' => Code { ..code, shortest: try Interval.of(number) }
+    'L' => Code { ..code, longest: try Interval.of(number) }
+    'B' => Code { ..code, blot: try BlotLength.of(number) }
+    'N' => Code { ..code, length: try Length.of(number) }
+    else => none
+  }
+}
+
+pub type ShortestAboveLongest {}
+
+pub fn Code.recipe(self) -> Recipe {
+  if @shortest > @longest { fail ShortestAboveLongest {} }
   limits = Limits { count: @taps, shortest: @shortest, longest: @longest }
   Recipe { seed: @seed, limits, blot: @blot, length: @length, meet: @meet }
 }

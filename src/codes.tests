@@ -18,3 +18,76 @@ test "a code has a part for each option that isn't at its default" {
 test "a length that was given is in the code, even if it's the usual one" {
   expect Code { seed: 7, length: 20 }.text() == "7-N20"
 }
+
+test "a code reads back, in capitals or small letters" (code: Code) {
+  expect Code.read(code.text()) == code
+  expect Code.read(code.text().lower_ascii()) == code
+}
+
+test "a code can have the ends of each range, and letters of both sizes" {
+  expect Code.read("18446744073709551615-t6-S10-l30-B30-n120-mY") == longest_code
+  expect Code.read("0-T2-S2-L2-B1-N1-MN")
+    == Code { seed: 0, taps: 2, shortest: 2, longest: 2, blot: 1, length: 1, meet: :no }
+}
+
+test "a code that isn't written as a sheet has it is refused" {
+  text = each(
+    "",
+    "-",
+    "7-",
+    "-7",
+    "+7",
+    "07",
+    "00",
+    " 7",
+    "7 ",
+    "7\n",
+    "T4",
+    "7T4",
+    "7--T4",
+    "7-T4-",
+    "7-4",
+    "7-T",
+    "7-T04",
+    "7-T+4",
+    "7-T-4",
+    "7-X4",
+    "7-M",
+    "7-ME",
+    "7-MYES",
+    "7–T4",
+    "7-é4",
+    "7-ſ2",
+    "٧",
+    "7-MY-T4",
+    "7-L12-S2",
+    "7-N30-B4",
+    "7-B4-B4",
+    "7-B4-B5",
+    "7-MY-MN",
+    "7-T3",
+    "7-S3",
+    "7-L10",
+    "7-B0",
+  )
+
+  expect Code.read(text) is none
+}
+
+test "a code with a number that's out of range is refused" {
+  text = each(
+    "18446744073709551616",
+    "7-T1",
+    "7-T7",
+    "7-S1",
+    "7-S31",
+    "7-L1",
+    "7-L31",
+    "7-B31",
+    "7-N0",
+    "7-N121",
+    "7-T18446744073709551620",
+  )
+
+  expect Code.read(text) is none
+}

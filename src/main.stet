@@ -4,7 +4,7 @@
 import cli
 import io
 import system
-import ./codes { Code }
+import ./codes { Code, ShortestAboveLongest }
 import ./keys
 import ./puzzles { Length, Puzzle }
 import ./recipes { BlotLength, Meet, NoPuzzle, Recipe, follows, max_tries }
@@ -14,30 +14,35 @@ import ./taps { Interval, Limits, TapCount }
 // Makes a puzzle, as SVG, in which several dripping taps have to be untangled from one strip of
 // marks.
 data Options {
-  out: cli.File?,          // save the puzzle here instead of printing it
-  key: cli.File?,          // save the key here
-  seed: u64?,              // the code's first number, which is random if it's left out
-  taps: TapCount = 3,      // how many taps drip
-  shortest: Interval = 3,  // the shortest interval that's allowed, in seconds
-  longest: Interval = 10,  // the longest interval that's allowed, in seconds
-  blot: BlotLength = 0,    // how many seconds to blot out
-  length: Length?,         // the strip's least length, by default twice --longest plus --blot
-  meet: Meet = :either,    // whether the taps will ever all coincide
-} where shortest <= longest, "--shortest is above --longest"
+  out: cli.File?,       // save the puzzle here instead of printing it
+  key: cli.File?,       // save the key here
+  puzzle: Code?,        // make the puzzle with this code again, in place of the options below
+  seed: u64?,           // the code's first number, which is random if it's left out
+  taps: TapCount?,      // how many taps drip (3 by default)
+  shortest: Interval?,  // the shortest interval that's allowed, in seconds (3 by default)
+  longest: Interval?,   // the longest interval that's allowed, in seconds (10 by default)
+  blot: BlotLength?,    // how many seconds to blot out (0 by default)
+  length: Length?,      // the strip's least length, by default twice --longest plus --blot
+  meet: Meet?,          // whether the taps will ever all coincide, by default either
+}
+  where puzzle is none
+      or (seed, taps, shortest, longest, blot, length, meet)
+        is (none, none, none, none, none, none, none),
+    "--puzzle can't be given with --seed, --taps, --shortest, --longest, --blot, --length or --meet"
 
 Options is cli.Cli {
-  out as "-o --out FILE", key as "-k --key FILE", meet as "--meet"
+  out as "-o --out FILE", key as "-k --key FILE", puzzle as "--puzzle CODE", meet as "--meet"
 }
 
 fn Options.code(self) -> Code {
-  Code {
+  @puzzle else Code {
     seed: @seed else u64(Random.below(1_000_000)),
-    taps: @taps,
-    shortest: @shortest,
-    longest: @longest,
-    blot: @blot,
+    taps: @taps else codes.default_taps,
+    shortest: @shortest else codes.default_shortest,
+    longest: @longest else codes.default_longest,
+    blot: @blot else codes.default_blot,
     length: @length,
-    meet: @meet,
+    meet: @meet else :either,
   }
 }
 
@@ -51,17 +56,33 @@ fn command(recipe: Recipe) -> Text {
 
 type SameFile {}
 
-// Whether a puzzle and its code are what the options ask for.
-spec fn obeys(puzzle: Puzzle, code: Code, options: Options) -> Bool {
-  Options { seed, taps, shortest, longest, blot, length, meet, .. } = options
-  limits = Limits { count: taps, shortest, longest }
-  (seed is none or seed == code.seed)
-    and code == Code { seed: code.seed, taps, shortest, longest, blot, length, meet }
-    and follows(puzzle, Recipe { seed: code.seed, limits, blot, length, meet })
+// Whether this is the code that was given, or else the code of the options, with README.md's
+// defaults.
+spec fn is_asked_for(code: Code, options: Options) -> Bool {
+  if options.puzzle is some(given) { return code == given }
+  (options.seed is none or options.seed == code.seed)
+    and code.taps == (options.taps else 3)
+    and code.shortest == (options.shortest else 3)
+    and code.longest == (options.longest else 10)
+    and code.blot == (options.blot else 0)
+    and code.length == options.length
+    and code.meet == (options.meet else :either)
+}
+
+// Whether a puzzle is of the kind that its code says.
+spec fn obeys(puzzle: Puzzle, code: Code) -> Bool {
+  Code { seed, taps, shortest, longest, blot, length, meet } = code
+  shortest <= longest and follows(puzzle, Recipe {
+    seed,
+    limits: Limits { count: taps, shortest, longest },
+    blot,
+    length,
+    meet,
+  })
 }
 
 fn run(options: Options) {
-  claim before sheets.svg(puzzle, code) { obeys(puzzle, code, options) }
+  claim before sheets.svg(puzzle, code) { is_asked_for(code, options) and obeys(puzzle, code) }
 
   // The key is drawn from the sheet's puzzle, under the same code.
   claim before keys.svg(puzzle, code, _) { last sheets.svg(puzzle, code) returned _ }
@@ -95,11 +116,9 @@ fn main() -> u8 {
   options = cli.read<Options>("drips") catch e { return cli.report(e) }
   run(options) catch failure {
     return match failure {
-      NoPuzzle(:too_few_intervals) => {
-        report(
-          2,
-          "{options.taps} taps need {options.taps} different intervals from --shortest to --longest",
-        )
+      ShortestAboveLongest(_) => cli.report(cli.invalid("drips", "--shortest is above --longest"))
+      NoPuzzle(:too_few_intervals(count)) => {
+        report(2, "{count} taps need {count} different intervals from --shortest to --longest")
       }
       NoPuzzle(:none_found) => {
         report(

@@ -134,3 +134,61 @@ test "two puzzles from one seed have different names" with scenarios {
     expect key.contains("Tap C drips every 8 seconds from second 8.")
   })
 }
+
+test "a code makes the same two pages as its options" with scenarios {
+  with_tool(() => {
+    expect run_command("--seed 7 --meet yes --out a.svg --key a-key.svg") == CommandResult {}
+    expect run_command("--puzzle 7-my --out b.svg --key b-key.svg") == CommandResult {}
+    expect saved("b.svg") == saved("a.svg") and saved("b-key.svg") == saved("a-key.svg")
+  })
+}
+
+test "the code on a random sheet makes it and its key again" with scenarios {
+  options = each("", "--taps 4 --shortest 5 --longest 14 --blot 6 --length 50 --meet no")
+  with_tool(() => {
+    sheet = run_command("{options} --key key.svg").stdout
+    expect run_command("--puzzle {rest_of_line(sheet, "Puzzle ")} --key again.svg").stdout == sheet
+    expect saved("again.svg") == saved("key.svg")
+  })
+}
+
+test "a wrong code, or one with other options, is refused and nothing is saved" with scenarios {
+  rest = each(
+    "7-MY-T4",
+    "7-T7",
+    "7-",
+    "-7",
+    "7 --seed 7",
+    "7-MY --taps 3",
+    "7 --shortest 3",
+    "7 --longest 10",
+    "7 --blot 0",
+    "7 --length 20",
+    "7 --meet either",
+    "7-MY --meet yes",
+    "7 --shortest 12",
+    "7-S12 --longest 20",
+  )
+
+  files = each("--out sheet.svg --key key.svg", "--key key.svg")
+  with_tool(() => {
+    result = run_command("--puzzle {rest} {files}")
+    expect result.exit_code == 2 and result.stdout == "" and result.stderr.contains("--puzzle")
+    expect read_file("sheet.svg") is none and read_file("key.svg") is none
+  })
+}
+
+test "a code that gives no puzzle fails as its options do" with scenarios {
+  (code, options, exit_code, words) = each(
+    ("1-S2-L4-MY", "--seed 1 --shortest 2 --longest 4 --meet yes", 1, "tries"),
+    ("1-T4-L5", "--seed 1 --taps 4 --longest 5", 2, "4 taps need 4 different intervals"),
+    ("1-S12", "--seed 1 --shortest 12", 2, "drips: --shortest is above --longest (see --help)"),
+  )
+
+  with_tool(() => {
+    result = run_command("--puzzle {code} --out sheet.svg")
+    expect result.exit_code == exit_code and result.stderr.contains(words)
+    expect result == run_command("{options} --out sheet.svg")
+    expect read_file("sheet.svg") is none
+  })
+}

@@ -3,7 +3,7 @@ import random
 import ./meetings { all_drip, meetings }
 import ./puzzles { Length, Puzzle, lengthen }
 import ./strips { Blot, Cell, is_blotted_by, no_blot }
-import ./taps { Limits, Second, Tap }
+import ./taps { Limits, Second, Tap, TapCount }
 
 pub type BlotLength = Int where 0 <= it <= 30, "has to be from 0 to 30"
 
@@ -21,7 +21,7 @@ pub data Recipe {
 
 pub const max_tries = 2000
 
-pub type NoPuzzle = too_few_intervals | none_found
+pub type NoPuzzle = too_few_intervals(TapCount) | none_found
 
 // Whether this is the kind of puzzle that the recipe asks for.
 pub spec fn follows(puzzle: Puzzle, recipe: Recipe) -> Bool {
@@ -68,7 +68,9 @@ spec fn is_quickest_first(taps: [Tap]) -> Bool {
 pub fn Recipe.make(self) -> Puzzle uses nothing {
   claim if succeeds { follows(result, self) }
 
-  if @limits.longest - @limits.shortest + 1 < @limits.count { fail NoPuzzle.too_few_intervals }
+  if @limits.longest - @limits.shortest + 1 < @limits.count {
+    fail NoPuzzle.too_few_intervals(@limits.count)
+  }
 
   var rng = random.new(@seed)
   length = @starting_length()

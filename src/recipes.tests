@@ -62,7 +62,7 @@ test "limits that allow no puzzle are refused" {
   expect Recipe {
     seed: 1,
     limits: Limits { count: 3, shortest: 4, longest: 5 },
-  }.make() fails :too_few_intervals
+  }.make() fails :too_few_intervals(3)
 
   // Intervals of 4 and 5 have no common factor, so they always meet.
   expect Recipe {

@@ -1,7 +1,8 @@
 #!/usr/bin/env python3
 """Makes puzzles from every mix of a few values of each option, and checks that a name has one puzzle.
 
-It knows nothing of how a name is written. The values are chosen to be easy to confuse.
+The name alone has to make that puzzle's pages again. This knows nothing of how a name is written.
+The values are chosen to be easy to confuse.
 """
 import itertools
 import os
@@ -34,3 +35,6 @@ for values in itertools.product(*VALUES.values()):
     assert set(re.findall(rb"Key to puzzle ([^<]*)", key)) == {name}, options
     first_options, first_pages = named.setdefault(name.decode(), (options, pages))
     assert pages == first_pages, f"{first_options} and {options} are both puzzle {name.decode()}"
+
+for name, (options, pages) in named.items():
+    assert make("--puzzle", name) == pages, f"{name} doesn't make the pages of {options} again"
