@@ -192,3 +192,23 @@ test "a code that gives no puzzle fails as its options do" with scenarios {
     expect read_file("sheet.svg") is none
   })
 }
+
+test "the sheet and the key of a big puzzle are A4, and leave nothing out" with scenarios {
+  (options, code, length, meeting) = each(
+    ("--seed 3 --taps 6 --longest 16 --meet yes", "3-T6-L16-MY", 39, "13932."),
+    ("--puzzle 7-T6-L30-B30-N120-MY", "7-T6-L30-B30-N120-MY", 120, "353613."),
+  )
+
+  with_tool(() => {
+    expect run_command("{options} --out sheet.svg --key key.svg") == CommandResult {}
+    sheet = saved("sheet.svg")
+    key = saved("key.svg")
+    expect rest_of_line(sheet, "Puzzle ") == code and rest_of_line(key, "Key to puzzle ") == code
+    expect sheet.contains("After the strip ends") and key.contains(meeting)
+    for page in [sheet, key] {
+      expect page.contains(">{length}<") and not page.contains(">{length + 1}<")
+      expect page.count(">Tap F<") == page.count(">Bucket<")
+      expect page.cut('>').0.contains(" width='794' height='1123' ")
+    }
+  })
+}

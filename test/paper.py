@@ -1,0 +1,75 @@
+#!/usr/bin/env python3
+"""Prints pages from Chromium, and checks that each takes one side of A4 or of US Letter."""
+import base64
+import itertools
+import json
+import os
+import re
+import shutil
+import signal
+import subprocess
+import sys
+from pathlib import Path
+
+PAPERS = {"A4": (210 / 25.4, 297 / 25.4), "US Letter": (8.5, 11)}  # in inches
+
+
+class Browser:
+    """One tab of a headless Chromium, which is driven through a pipe and ends when that closes."""
+
+    def __init__(self):
+        self.process = subprocess.Popen(
+            "exec chromium --headless --no-sandbox --disable-background-networking --user-data-dir=profile"
+            " --remote-debugging-pipe 3<&0 4>&1 >chromium.log 2>&1",
+            shell=True, stdin=subprocess.PIPE, stdout=subprocess.PIPE,
+        )
+        self.ids, self.unread, self.tab = itertools.count(1), b"", {}
+        target = self.call("Target.createTarget", url="about:blank")
+        self.tab = self.call("Target.attachToTarget", **target, flatten=True)
+
+    def call(self, method, **params):
+        request = {"id": next(self.ids), "method": method, "params": params, **self.tab}
+        self.process.stdin.write(json.dumps(request).encode() + b"\0")
+        self.process.stdin.flush()
+        while True:
+            while b"\0" not in self.unread:
+                self.unread += self.process.stdout.read1() or sys.exit(Path("chromium.log").read_text())
+            message, _, self.unread = self.unread.partition(b"\0")
+            reply = json.loads(message)
+            if reply.get("id") == request["id"]:
+                return reply.get("result") or sys.exit(str(reply))
+
+    def evaluate(self, script):
+        return self.call("Runtime.evaluate", expression=script, awaitPromise=True, returnByValue=True)["result"]["value"]
+
+    def open(self, path):
+        self.call("Page.navigate", url=Path(path).resolve().as_uri())
+        self.evaluate("new Promise(done => document.readyState == 'complete' ? done(1) : onload = () => done(1))")
+
+    def printed_sides(self, width, height):
+        pdf = base64.b64decode(self.call("Page.printToPDF", paperWidth=width, paperHeight=height)["data"])
+        return len(re.findall(rb"/Type /Page\b", pdf))
+
+    def close(self):
+        self.process.stdin.close()
+        self.process.wait()
+
+
+if not shutil.which("chromium"):
+    Path(os.environ["SKIP_FILE"]).write_text("there's no chromium to print from")
+    sys.exit()
+
+CODES = ["7", "3-T6-L16-MY", "7-T6-L30-B30-N120-MY"]
+
+signal.alarm(300)  # In case the browser never answers.
+browser, wrong = Browser(), []
+for code in CODES:
+    pages = [f"{code}.svg", f"{code}-key.svg"]
+    subprocess.run([os.environ["PROGRAM"], "--puzzle", code, "-o", pages[0], "-k", pages[1]], check=True, timeout=60)
+    for page in pages:
+        browser.open(page)
+        for paper, size in PAPERS.items():
+            if (sides := browser.printed_sides(*size)) != 1:
+                wrong.append(f"{page} takes {sides} sides of {paper}")
+browser.close()
+assert not wrong, "\n".join(wrong)
