@@ -10,6 +10,7 @@ import subprocess
 import xml.etree.ElementTree as tree
 
 SVG = "{http://www.w3.org/2000/svg}"
+WIDTH, HEIGHT, MARGIN = 794, 1123, 48  # A4, at 96 pixels to the inch
 LEGEND = {"own": "only this tap drips", "shared": "another tap drips too", "hidden": "hidden by the blot"}
 
 
@@ -60,11 +61,27 @@ def check_row(row, middles, page_width):
     return top, top + height
 
 
+def check_frame(root):
+    """Returns the width and height that a page's shapes have to stay in, before any shrinking."""
+    assert ints(root, "width", "height") == [WIDTH, HEIGHT], "the page isn't A4"
+    left, top, width, height = (int(number) for number in root.get("viewBox").split())
+    assert abs(width - height * WIDTH / HEIGHT) < 1 and "preserveAspectRatio" not in root.attrib, "it's shrunk unevenly"
+    assert top == 0 and left <= 0 and abs(2 * left + width - WIDTH) <= 1, "it's off center"
+    paper = root.find(SVG + "rect")
+    assert [int(paper.get("x", 0)), *ints(paper, "width", "height")] == [left, width, height], "it isn't all white"
+
+    # A page is shrunk only until its last line is above the margin. A sheet has a gap after that line.
+    last_line = max(int(text.get("y")) for text in root.iter(SVG + "text"))
+    assert HEIGHT <= height and last_line + MARGIN <= height
+    assert height == HEIGHT or height <= last_line + 20 + MARGIN, "it's shrunk more than it needs"
+    assert HEIGHT / height >= 0.6, "it's shrunk more than README.md says"
+    return WIDTH, height
+
+
 def check_page(path):
     """Returns the kinds of drop that the rows show, and those that the legend explains."""
     root = tree.parse(path).getroot()
-    page_width, page_height = ints(root, "width", "height")
-    assert root.get("viewBox") == f"0 0 {page_width} {page_height}"
+    page_width, page_height = check_frame(root)
 
     bands, shown, explained = set(), set(), set()  # A band is the top and bottom of a line or a row.
     shapes = list(root)
@@ -99,6 +116,8 @@ def check_page(path):
 SETTINGS = [
     "--taps 2 --shortest 2 --longest 3 --length 1",
     *(f"--length {length} --blot {length % 7}" for length in range(10, 121)),
+    *(f"--taps 5 --longest 15 --meet yes --length {length}" for length in range(1, 121, 4)),
+    *(f"--taps 6 --shortest 19 --longest 30 --blot {blot} --meet yes" for blot in range(31)),
     *(f"--taps 6 --shortest 2 --longest 30 --blot 30 --length 120 --meet {meet}" for meet in ["yes", "no"]),
 ]
 

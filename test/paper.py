@@ -1,5 +1,8 @@
 #!/usr/bin/env python3
-"""Prints pages from Chromium, and checks that each takes one side of A4 or of US Letter."""
+"""Prints pages from Chromium, and checks that each takes one side of A4 or of US Letter.
+
+It also has Chromium measure what's drawn, since only a browser knows how wide its words are.
+"""
 import base64
 import itertools
 import json
@@ -12,6 +15,23 @@ import sys
 from pathlib import Path
 
 PAPERS = {"A4": (210 / 25.4, 297 / 25.4), "US Letter": (8.5, 11)}  # in inches
+
+# A page's own font, and the wide one that it gets on a machine without that.
+FONTS = ["", "DejaVu Sans"]
+
+# Lists the shapes that leave the page, and the words that touch the picture.
+MISPLACED = """font => {
+  const page = document.documentElement
+  page.style.fontFamily = font
+  const box = shape => shape.getBoundingClientRect()
+  const paper = box(page), picture = page.querySelector('.picture')?.parentNode
+  const isInside = a => a.left >= paper.left && a.right <= paper.right && a.top >= paper.top && a.bottom <= paper.bottom
+  const touch = (a, b) => a.left < b.right && b.left < a.right && a.top < b.bottom && b.top < a.bottom
+  return [
+    ...[...page.querySelectorAll('text, path, circle, g rect')].filter(shape => !isInside(box(shape))),
+    ...[...page.querySelectorAll('text')].filter(words => picture && touch(box(words), box(picture))),
+  ].map(shape => shape.outerHTML)
+}"""
 
 
 class Browser:
@@ -59,7 +79,15 @@ if not shutil.which("chromium"):
     Path(os.environ["SKIP_FILE"]).write_text("there's no chromium to print from")
     sys.exit()
 
-CODES = ["7", "3-T6-L16-MY", "7-T6-L30-B30-N120-MY"]
+CODES = [
+    "7",
+    "3-T6-L16-MY",
+    "7-T6-L30-B30-N120-MY",
+    "11544-T6-S6-L30-B30-N91-MY",  # the tallest key that a search found
+    f"{2**64 - 1}-T6-S10-L30-B30-N120-MN",  # the longest code, beside the widest picture
+    *(f"{length}{taps}-L30-B4-N{length}-{meet}"
+      for taps in ["-T2", "", "-T4", "-T5", "-T6"] for length in [1, 60, 90, 120] for meet in ["MY", "MN"]),
+]
 
 signal.alarm(300)  # In case the browser never answers.
 browser, wrong = Browser(), []
@@ -71,5 +99,7 @@ for code in CODES:
         for paper, size in PAPERS.items():
             if (sides := browser.printed_sides(*size)) != 1:
                 wrong.append(f"{page} takes {sides} sides of {paper}")
+        for font in FONTS:
+            wrong += [f"{page} has misplaced {shape}" for shape in browser.evaluate(f"({MISPLACED})('{font}')")]
 browser.close()
 assert not wrong, "\n".join(wrong)
