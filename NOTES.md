@@ -25,6 +25,6 @@ None.
 - The key ends with the command that makes the puzzle again, in later versions too. The sheet has only its code.
 - A code whose options don't go together, such as `7-S12`, fails with the message and exit code that those options get.
 - An option whose own value is wrong is reported before a clash with `--puzzle`, so `--puzzle 7 --taps 9` names only `--taps`.
-- A page is as wide as A4, and grows taller than A4 if many taps and a long strip need the room.
+- A page that's shrunk is centered from side to side, and its margins shrink with it.
 - Files are replaced without asking. The sheet is saved before the key, and stays if the key can't be saved. If the sheet can't be saved, the key isn't either.
 - If `--key` leads to the file, pipe or device that the sheet is saved or printed to, even by a link, only the sheet goes there, and the exit code is 2. The program can't see past a pipe, so `drips --key a.svg | cat > a.svg` isn't caught.

@@ -10,9 +10,12 @@ pub const line_color = "#aab7c4"
 pub const water = "#1668b3"
 pub const pale_water = "#e9f3fc"
 
-// A page is A4, and gets taller if it has more to hold.
+// A page is A4.
 const width = text_width + 2 * margin
-const min_height = 1123
+const height = 1123
+
+// This has a browser fit the page to one side of its paper, whatever size that is.
+const print_style: Html = "<style>@media print \{ svg:root \{ width: 100%; height: 100% } }</style>"
 
 // An SVG can't wrap text. This many characters fit on a line, even in a wide font.
 const line_chars = 88
@@ -81,13 +84,38 @@ pub fn drop(x: Int, y: Int, kind: Str, fill: Str, outline: Str) -> Html {
   "<path class='{kind}' d='M{x} {y - 9}c2 4 5.5 7 5.5 11a5.5 5.5 0 0 1 -11 0c0 -4 3.5 -7 5.5 -11z' fill='{fill}' stroke='{outline}' stroke-linejoin='round'/>"
 }
 
+// The part of the drawing that's scaled to fill the page. Its top is at 0.
+type View { left: Int, width: Int, height: Int }
+
+// Returns the view for a drawing that ends at `bottom`. One that's too tall is shrunk and centered.
+fn view_for(bottom: Int) -> View {
+  // The whole drawing is in view, with its margins.
+  claim result.left <= 0 and result.left + result.width >= width
+  claim result.height >= bottom + margin
+
+  // The view has the page's shape, to within a pixel.
+  claim (result.width * height - result.height * width).abs() < height
+
+  // A drawing that fits is left as it is, and any other is shrunk just enough.
+  claim if bottom + margin <= height {
+    result == View { left: 0, width, height }
+  } else {
+    result.height == bottom + margin
+  }
+
+  view_height = max(bottom + margin, height)
+  view_width = view_height * width / height
+  View { left: (width - view_width) / 2, width: view_width, height: view_height }
+}
+
 pub fn Page.svg(self) -> Text {
-  height = max(@y + margin, min_height)
+  view = view_for(@y)
   lines = @shapes.map(shape => on_own_line(shape))
   document: Html = """
-    <svg xmlns='http://www.w3.org/2000/svg' width='{width}' height='{height}' viewBox='0 0 {width} {height}' font-family='Helvetica, Arial, sans-serif'>
+    <svg xmlns='http://www.w3.org/2000/svg' width='{width}' height='{height}' viewBox='{view.left} 0 {view.width} {view.height}' font-family='Helvetica, Arial, sans-serif'>
     <title>{@title}</title>
-    <rect width='{width}' height='{height}' fill='white'/>
+    {print_style}
+    <rect x='{view.left}' width='{view.width}' height='{view.height}' fill='white'/>
     {lines}</svg>
 
     """
@@ -102,9 +130,15 @@ test "a paragraph wraps between words" {
   expect wrapped("{full} z") == [full, "z"]
 }
 
-test "a page grows past A4 only when it's full" {
+test "a page is shrunk only when it's full, and stays A4" {
+  (bottom, view) = each(
+    (116, "0 0 794 1123"),
+    (1075, "0 0 794 1123"),
+    (1076, "0 0 794 1124"),
+    (2198, "-397 0 1588 2246"),
+  )
+
   var page = Page.new("Title", "Subtitle")
-  expect page.svg().contains("viewBox='0 0 794 1123'")
-  page.y = 2000
-  expect page.svg().contains("viewBox='0 0 794 2048'")
+  page.y = bottom
+  expect page.svg().contains("width='794' height='1123' viewBox='{view}'")
 }
