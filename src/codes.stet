@@ -4,6 +4,8 @@ import ./puzzles { Length }
 import ./recipes { BlotLength, Meet, Recipe }
 import ./taps { Interval, Limits, TapCount }
 
+part proofs/codes
+
 pub const default_taps = 3
 pub const default_shortest = 3
 pub const default_longest = 10
@@ -21,6 +23,8 @@ pub data Code {
 
 pub Code is Shown {
   fn text(self) -> Text {
+    claim result.bytes == spelled(self, 6)
+
     var text = "{@seed}"
     if @taps != default_taps { text.add("-T{@taps}") }
     if @shortest != default_shortest { text.add("-S{@shortest}") }
@@ -33,10 +37,19 @@ pub Code is Shown {
   }
 }
 
+// Two codes that differ in their seed or in any option are never written alike.
+pub proof fn are_written_apart(a: Code, b: Code) {
+  claim if a.text() == b.text() { a == b }
+
+  if spelled(a, 6) == spelled(b, 6) { same_parts(a, b, 6) }
+}
+
 pub Code is FromText {
   misfit = "has to be a code as it's printed on a sheet, such as 7 or 7-T4-MY"
 
   fn read(text: Str) -> Code? {
+    claim if result is some(found) { found.text() == text.upper_ascii() }
+
     capitals = text.upper_ascii()
     parts = capitals.split('-').list()
     var code = Code { seed: try parts[0].to_u64() }

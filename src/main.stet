@@ -84,6 +84,9 @@ spec fn obeys(puzzle: Puzzle, code: Code) -> Bool {
 fn run(options: Options) {
   claim before sheets.svg(puzzle, code) { is_asked_for(code, options) and obeys(puzzle, code) }
 
+  // The puzzle is made from the code that's on its sheet, and from nothing else.
+  claim before sheets.svg(puzzle, code) { last Recipe.make(code.recipe()) returned puzzle }
+
   // The key is drawn from the sheet's puzzle, under the same code.
   claim before keys.svg(puzzle, code, _) { last sheets.svg(puzzle, code) returned _ }
 

@@ -1,0 +1,64 @@
+part of codes
+
+// The letters of a code's parts, in order.
+const letters: [u8; 6] = ['T', 'S', 'L', 'B', 'N', 'M']
+
+// What follows this letter in a code, which is nothing if the code has no such part.
+spec fn value(code: Code, letter: u8) -> [u8] {
+  match letter {
+    'T' if code.taps != 3 => decimal(code.taps)
+    'S' if code.shortest != 3 => decimal(code.shortest)
+    'L' if code.longest != 10 => decimal(code.longest)
+    'B' if code.blot != 0 => decimal(code.blot)
+    'N' => if code.length is some(least) { decimal(least) } else { [] }
+    'M' if code.meet is :yes => ['Y']
+    'M' if code.meet is :no => ['N']
+    else => []
+  }
+}
+
+spec fn part_for(letter: u8, rest: [u8]) -> [u8] {
+  if rest == [] { [] } else { ['-', letter] + rest }
+}
+
+// A code's seed, and the parts for the first `count` letters.
+spec fn spelled(code: Code, count: Int) -> [u8] {
+  decreases count
+  claim every at in max(count, 0)..6 { not result.has(letters[at]) }
+
+  if not 1 <= count <= 6 { return decimal(code.seed) }
+  letter = letters[count - 1]
+  spelled(code, count - 1) + part_for(letter, value(code, letter))
+}
+
+// A letter that isn't in the text before its part shows where that part begins.
+proof fn same_last_part(letter: u8, a: [u8], a_rest: [u8], b: [u8], b_rest: [u8]) {
+  require letter != '-', not a.has(letter), not b.has(letter)
+  require a + part_for(letter, a_rest) == b + part_for(letter, b_rest)
+  claim a == b and a_rest == b_rest
+
+  cut_join(a + ['-'], letter, a_rest)
+  cut_join(b + ['-'], letter, b_rest)
+  cut_join(a, letter, [])
+  cut_join(b, letter, [])
+}
+
+// Codes that are spelled alike agree about their last part, and so on back to their seeds.
+proof fn same_parts(a: Code, b: Code, count: Int) {
+  require 0 <= count <= 6, spelled(a, count) == spelled(b, count)
+  decreases count
+  claim a.seed == b.seed
+  claim every at in 0..count { value(a, letters[at]) == value(b, letters[at]) }
+
+  if count > 0 {
+    letter = letters[count - 1]
+    same_last_part(
+      letter,
+      spelled(a, count - 1),
+      value(a, letter),
+      spelled(b, count - 1),
+      value(b, letter),
+    )
+    same_parts(a, b, count - 1)
+  }
+}
