@@ -36,11 +36,6 @@ proof fn same_last_part(letter: u8, a: [u8], a_rest: [u8], b: [u8], b_rest: [u8]
   require letter != '-', not a.has(letter), not b.has(letter)
   require a + part_for(letter, a_rest) == b + part_for(letter, b_rest)
   claim a == b and a_rest == b_rest
-
-  cut_join(a + ['-'], letter, a_rest)
-  cut_join(b + ['-'], letter, b_rest)
-  cut_join(a, letter, [])
-  cut_join(b, letter, [])
 }
 
 // Codes that are spelled alike agree about their last part, and so on back to their seeds.
