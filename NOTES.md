@@ -12,17 +12,21 @@ None.
 6. The same seed and options, or the same code, make the same taps, strip and answers again, in later versions too.
 7. Two different puzzles never have the same code, and the code on my sheet is all that I need to make that sheet and its key again.
 8. Everything on a sheet or a key lies within one page.
+9. A step that isn't a trial follows from the sheet and the earlier steps alone, and the steps find exactly the puzzle's taps, each once.
+10. A puzzle has the level that I asked for, and an easy or medium one never needs a trial.
 
 ## Other rules that a user would notice
-- Seconds are numbered from 1, and a first drop falls from second 1 to the tap's interval. The sheet prints this limit.
+- Seconds are numbered from 1, and a first drop falls from second 1 to the tap's interval. The sheet prints this limit, with the shortest allowed interval as its example.
 - The taps' "next" meeting is the first after the strip's last second, even if they also coincide on the strip.
 - There's no sound.
 - A set with fewer taps counts as a rival, and so does one in which two taps share an interval.
 - A puzzle's own taps have different intervals, so there must be at least as many intervals as taps. The solver isn't told this, and doesn't need it. The key lists the quickest tap first.
 - Taps that a strip of 120 seconds can't single out are replaced by others. After 2,000 tries the program gives up and saves nothing. Some limits allow no puzzle: with `--meet yes`, no interval can be a multiple of another.
+- Taps of another level than `--level` are replaced too, within the same 2,000 tries, so the puzzle is the first of that level that the seed gives. The strip is never lengthened for a level's sake. Giving up takes under 10 seconds.
 - The blot is one stretch with a visible second on each side, even if that takes more than `--length`. It may hide no drop. The sheet then still asks what's under it.
 - If the strip was lengthened, the key names the rival that its last second rules out.
-- The key ends with the command that makes the puzzle again, in later versions too. The sheet has only its code.
+- The key ends with the command that makes the puzzle again, in later versions too. It ends with `--level` and its word, unless that's `any`. The sheet has only its code, and shows no step or level.
+- The sheet has a line for the pupil's name.
 - A code whose options don't go together, such as `7-S12`, fails with the message and exit code that those options get.
 - An option whose own value is wrong is reported before a clash with `--puzzle`, so `--puzzle 7 --taps 9` names only `--taps`.
 - A page that's shrunk is centered from side to side, and its margins shrink with it.
