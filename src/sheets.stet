@@ -37,7 +37,8 @@ pub fn svg(puzzle: Puzzle, code: Code) -> Text uses nothing {
 fn draw(code: Code, limits: Limits, strip: [Cell], asked: [Question]) -> Text {
   var page = Page.new(title, "Puzzle {code}")
   page.add(picture(limits.count))
-  page.y += 18
+  page.add(label(margin, page.y + 22, "Name ________________________________________", color: gray))
+  page.y += 38
   page.paragraph(
     "{limits.count} taps are dripping into one bucket, each at its own steady pace. The strip has a"
       + " mark in every second when at least one drop fell. Drops that fall together leave just one"
@@ -52,9 +53,10 @@ fn draw(code: Code, limits: Limits, strip: [Cell], asked: [Question]) -> Text {
   page.paragraph(
     "• Each tap keeps to one interval, a whole number of seconds from {limits.shortest} to {limits.longest}."
   )
-  page.paragraph(
-    "• Its first drop is within one interval. For an interval of 3, that's second 1, 2 or 3."
-  )
+  page.paragraph("• Its first drop is within one interval.")
+  example = "For an interval of {limits.shortest}, that's from second 1 to {limits.shortest}."
+  page.add(label(margin + 9, page.y + 9, example))
+  page.y += 20
   page.paragraph(
     "• Only one set of {limits.count} taps within these limits makes the marks that you can see."
   )

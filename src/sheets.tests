@@ -30,3 +30,12 @@ test "the sheet prints the limit on first drops, without which there'd be a seco
   expect svg(puzzle(1, no_blot), Code { seed: 1 })
     .contains("Its first drop is within one interval.")
 }
+
+test "the example of a first drop uses the shortest interval that's allowed" {
+  sheet = draw(Code { seed: 1 }, Limits { count: 2, shortest: 5, longest: 9 }, [:marked], [:taps])
+  expect sheet.contains("For an interval of 5, that&#39;s from second 1 to 5.")
+}
+
+test "the sheet has a line for the pupil's name" {
+  expect svg(puzzle(1, no_blot), Code { seed: 1 }).contains(">Name ____")
+}

@@ -116,6 +116,7 @@ def sheet_words(code, asked, meets):
     return [
         "Untangle the Dripping Taps",
         f"Puzzle {code}",
+        "Name " + "_" * 40,
         f"{asked.taps} taps are dripping into one bucket, each at its own steady pace. The strip has a mark in every"
         " second when at least one drop fell. Drops that fall together leave just one mark, so the rhythms are"
         " tangled together.",
@@ -123,7 +124,8 @@ def sheet_words(code, asked, meets):
         # The answer is the only one just because of these limits, which are those that `solutions` keeps to.
         "The limits",
         f"• Each tap keeps to one interval, a whole number of seconds from {asked.shortest} to {asked.longest}.",
-        "• Its first drop is within one interval. For an interval of 3, that's second 1, 2 or 3.",
+        "• Its first drop is within one interval.",
+        f"For an interval of {asked.shortest}, that's from second 1 to {asked.shortest}.",
         f"• Only one set of {asked.taps} taps within these limits makes the marks that you can see.",
         "The strip, with a row to work out each tap",
         "Questions",
