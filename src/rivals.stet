@@ -26,10 +26,14 @@ pub fn find_rival(answer: [Tap], strip: [Cell], limits: Limits) -> List<Tap>? {
     }
   }
 
-  // A tap that would drip in a visibly empty second can't be part of any solution.
+  cover(seconds_of(strip, :marked), fitting_taps(strip, limits), limits.count, answer)
+}
+
+// Returns the allowed taps that never drip in a visibly empty second, the quickest first. No other
+// tap can be part of a solution.
+pub fn fitting_taps(strip: [Cell], limits: Limits) -> List<Tap> {
   gaps = seconds_of(strip, :empty)
-  candidates = limits.allowed_taps().filter(tap => not gaps.any(gap => tap.drips_at(gap)))
-  cover(seconds_of(strip, :marked), candidates, limits.count, answer)
+  limits.allowed_taps().filter(tap => not gaps.any(gap => tap.drips_at(gap)))
 }
 
 // Whether these are at most `count` of the candidates, and drip at all of the marks between them.
