@@ -1,10 +1,11 @@
 // drips [OPTIONS]
 //
-// Reads the options, makes one puzzle, and prints or saves its sheet and its key.
+// Reads the options, makes one puzzle, and prints or saves its sheet and its key, or its steps.
 import cli
 import io
 import system
 import ./codes { Code, ShortestAboveLongest }
+import ./guides
 import ./keys
 import ./puzzles { Length, Puzzle }
 import ./recipes { BlotLength, Meet, NoPuzzle, Recipe, follows, max_tries }
@@ -16,6 +17,7 @@ import ./taps { Interval, Limits, TapCount }
 data Options {
   out: cli.File?,       // save the puzzle here instead of printing it
   key: cli.File?,       // save the key here
+  steps: Bool,          // print the puzzle's level and the steps that solve it, and no sheet
   puzzle: Code?,        // make the puzzle with this code again, in place of the options below
   seed: u64?,           // the code's first number, which is random if it's left out
   taps: TapCount?,      // how many taps drip (3 by default)
@@ -28,7 +30,8 @@ data Options {
   where puzzle is none
       or (seed, taps, shortest, longest, blot, length, meet)
         is (none, none, none, none, none, none, none),
-    "--puzzle can't be given with --seed, --taps, --shortest, --longest, --blot, --length or --meet"
+    "--puzzle can't be given with --seed, --taps, --shortest, --longest, --blot, --length or --meet",
+    not steps or (out, key) is (none, none), "--steps can't be given with --out or --key"
 
 Options is cli.Cli {
   out as "-o --out FILE", key as "-k --key FILE", puzzle as "--puzzle CODE", meet as "--meet"
@@ -93,6 +96,11 @@ fn run(options: Options) {
   code = options.code()
   recipe = code.recipe()
   puzzle = recipe.make()
+  if options.steps {
+    io.write_stdout(guides.text(puzzle, code))
+    return
+  }
+
   replaced = if options.out is some(out) { io.stat(out.path()) } else { none }
   io.save_or_print(options.out?.path(), add => add(sheets.svg(puzzle, code)))
 

@@ -212,3 +212,26 @@ test "the sheet and the key of a big puzzle are A4, and leave nothing out" with 
     }
   })
 }
+
+test "--steps prints the level and the steps in place of the sheet" with scenarios {
+  with_tool(() => {
+    expect run_command("--puzzle 7-B4-MY --steps") == CommandResult {
+      stdout: """
+        Puzzle 7-B4-MY is medium.
+        1. Mark 3: intervals 5 and 10 fit, and 5 covers the rest. Take every 5 from 3.
+        2. Mark 10: only interval 9 fits. Take every 9 from 1.
+        3. Mark 9: intervals 4, 8, 9 and 10 fit, and 4 covers the rest. Take every 4 from 1.
+
+        """,
+    }
+  })
+}
+
+test "--steps is refused with a file, and nothing is printed or saved" with scenarios {
+  files = each("--key key.svg", "--out sheet.svg", "-o sheet.svg -k key.svg")
+  with_tool(() => {
+    expect run_command("--seed 7 --steps {files}")
+      == refusal(2, "--steps can't be given with --out or --key (see --help)")
+    expect read_file("sheet.svg") is none and read_file("key.svg") is none
+  })
+}

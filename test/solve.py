@@ -66,6 +66,39 @@ def solutions(count, shortest, longest, length, marks, blot):
     return [choice for choice in choices if set().union(*(seen[tap] for tap in choice)) == marks]
 
 
+def find_steps(taps, shortest, longest, length, marks, blot):
+    """Returns each step's line, and whether it's a trial or at a later mark. Only a trial looks at the taps."""
+    allowed = [(interval, first) for interval in range(shortest, longest + 1) for first in range(1, interval + 1)]
+    fitting = [tap for tap in allowed if drops(tap, length) <= marks | blot]
+    lines, kinds, found = [], set(), []
+    while open_marks := marks - all_drops(found, length):
+        made = {tap: drops(tap, length) & open_marks for tap in fitting}
+        there = {mark: [tap for tap in fitting if mark in made[tap]] for mark in open_marks}
+        settled = [(mark, tap) for mark in there for tap in there[mark] if all(made[tap] >= made[other] for other in there[mark])]
+        assert all(tap in taps for _, tap in settled), "a mark settles a tap that isn't the puzzle's"
+
+        earliest = min(open_marks)
+        mark, tap = min(settled) if settled else (earliest, min(tap for tap in taps if earliest in drops(tap, length)))
+        *others, last = sorted(interval for interval, _ in there[mark])
+        several = f"intervals {', '.join(map(str, others))} and {last} fit"
+        if not settled:
+            reason = f"{several}, so try each"
+        else:
+            reason = f"{several}, and {tap[0]} covers the rest" if others else f"only interval {last} fits"
+        found.append(tap)
+        lines.append(f"{len(found)}. Mark {mark}: {reason}. Take every {tap[0]} from {tap[1]}.")
+        kinds.add("trial" if not settled else "earliest" if mark == earliest else "later")
+    assert sorted(found) == sorted(taps)
+    return lines, kinds
+
+
+def find_level(kinds, rows, meeting):
+    if "trial" in kinds:
+        return "hard"
+    has_two_each = all(list(row.values()).count("own") >= 2 for row in rows)
+    return "easy" if kinds == {"earliest"} and has_two_each and (meeting is None or meeting <= 200) else "medium"
+
+
 def read_options(options):
     """Returns what the command line asks for, with the defaults that README.md gives."""
     words = options.split()
@@ -173,7 +206,7 @@ def check_reason(key, taps):
 
 
 def check(options, can_try_all=True):
-    """Returns whether the taps meet, and whether the strip was lengthened."""
+    """Returns whether the taps meet, whether the strip was lengthened, and the puzzle's level."""
     command = [os.environ["PROGRAM"], *options.split(), "-o", "sheet.svg", "-k", "key.svg"]
     subprocess.run(command, check=True, timeout=60)
     asked, code = read_options(options), code_for(options)
@@ -218,6 +251,11 @@ def check(options, can_try_all=True):
     else:
         check_reason(key, taps)
 
+    steps, kinds = find_steps(taps, shortest, longest, length, marks, blot)
+    level = find_level(kinds, key_rows.values(), meeting)
+    printed = subprocess.check_output([os.environ["PROGRAM"], *options.split(), "--steps"], text=True, timeout=60)
+    assert printed == "".join(f"{line}\n" for line in [f"Puzzle {code} is {level}.", *steps])
+
     story = key.partition("Why the strip is this long")[2]
     if story:
         rival = [(int(interval), int(first)) for interval, first in re.findall(r"every (\d+) from (\d+)", story)]
@@ -237,7 +275,7 @@ def check(options, can_try_all=True):
     assert read_options(key.partition("Made by: drips ")[2]) == asked
     assert read_paragraphs("sheet.svg") == sheet_words(code, asked, meeting is not None)
     check_options(asked, taps, length, blot, meeting is not None, bool(story))
-    return meeting is not None, bool(story)
+    return meeting is not None, bool(story), level
 
 
 SETTINGS = [
@@ -257,7 +295,8 @@ outcomes = set()
 for options in [f"--seed {seed} {setting}" for setting in SETTINGS for seed in range(20)]:
     print(options)
     outcomes.add(check(options))
-assert len(outcomes) == 4, "some kind of puzzle was never made"
+assert len({outcome[:2] for outcome in outcomes}) == 4, "some kind of puzzle was never made"
+assert {level for _, _, level in outcomes} == {"easy", "medium", "hard"}
 
 # Every value of each option that sets a size.
 SIZES = [
