@@ -10,6 +10,18 @@ pub fn text(puzzle: Puzzle, code: Code) -> Text uses nothing {
   "Puzzle {code} is {level_of(puzzle).name}.\n{step_lines(puzzle).join("\n")}\n"
 }
 
+// The paragraphs of the key's section on how to find the taps.
+pub fn paragraphs(puzzle: Puzzle) -> List<Text> {
+  introduction: List<Text> = [
+    "This puzzle is {level_of(puzzle).name}.",
+    "A tap fits if it keeps to the limits and never drips in a second that you can see is empty."
+      + " Cross off a tap's marks when you take it. Of the taps that fit at a mark, one covers the"
+      + " rest if it makes every uncrossed mark that any of the others makes.",
+  ]
+
+  introduction + step_lines(puzzle)
+}
+
 fn step_lines(puzzle: Puzzle) -> List<Text> {
   var lines = List<Text>()
   for at, step in steps(puzzle) {

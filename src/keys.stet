@@ -1,6 +1,7 @@
 // The key: the taps in separate rows, and the working for each of the sheet's questions.
 import ./charts { Drop, Row }
 import ./codes { Code }
+import ./guides
 import ./pages { Page, gray, label, margin }
 import ./puzzles { Puzzle }
 import ./sheets { letter, questions }
@@ -19,6 +20,8 @@ pub fn svg(puzzle: Puzzle, code: Code, command: Str) -> Text uses nothing {
       :taps => {
         page.heading("{at + 1}. The taps")
         separate_taps(edit page, puzzle)
+        page.heading("How to find the taps")
+        for paragraph in guides.paragraphs(puzzle) { page.paragraph(paragraph) }
       }
       :blot => {
         page.heading("{at + 1}. Under the blot")

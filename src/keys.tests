@@ -39,3 +39,18 @@ test "the key numbers its answers as the sheet does, and explains a question tha
   apart = svg(puzzle([tap(4, 1), tap(6, 2)], 16, no_blot), Code { seed: 1 }, "")
   expect apart.contains("They never do") and not apart.contains("When they all drip together")
 }
+
+test "the key gives the level and the steps, between the taps' rows and the next answer" {
+  key = svg(puzzle(pair, 16, Blot { first: 2, length: 3 }), Code { seed: 1 }, "")
+  parts = [
+    "only this tap drips",
+    ">How to find the taps<",
+    ">This puzzle is easy.<",
+    "A tap fits if",
+    ">1. Mark 1: intervals 3 and 6 fit, and 3 covers the rest. Take every 3 from 1.<",
+    ">2. Mark 5: only interval 5 fits. Take every 5 from 5.<",
+    "2. Under the blot",
+  ]
+
+  expect parts.map(words => key.find_bytes(words) else panic("the key lacks a part")).is_sorted()
+}

@@ -61,7 +61,7 @@ def check_row(row, middles, page_width):
     return top, top + height
 
 
-def check_frame(root):
+def check_frame(root, least_scale):
     """Returns the width and height that a page's shapes have to stay in, before any shrinking."""
     assert ints(root, "width", "height") == [WIDTH, HEIGHT], "the page isn't A4"
     left, top, width, height = (int(number) for number in root.get("viewBox").split())
@@ -74,14 +74,14 @@ def check_frame(root):
     last_line = max(int(text.get("y")) for text in root.iter(SVG + "text"))
     assert HEIGHT <= height and last_line + MARGIN <= height
     assert height == HEIGHT or height <= last_line + 20 + MARGIN, "it's shrunk more than it needs"
-    assert HEIGHT / height >= 0.6, "it's shrunk more than README.md says"
+    assert HEIGHT / height >= least_scale, "it's shrunk more than README.md says"
     return WIDTH, height
 
 
-def check_page(path):
+def check_page(path, least_scale):
     """Returns the kinds of drop that the rows show, and those that the legend explains."""
     root = tree.parse(path).getroot()
-    page_width, page_height = check_frame(root)
+    page_width, page_height = check_frame(root, least_scale)
 
     bands, shown, explained = set(), set(), set()  # A band is the top and bottom of a line or a row.
     shapes = list(root)
@@ -126,8 +126,8 @@ for seed, setting in enumerate(SETTINGS):
     options = f"--seed {2**64 - 1 - seed} {setting}"  # The longest numbers make the longest lines.
     print(options)
     subprocess.run([os.environ["PROGRAM"], *options.split(), "-o", "sheet.svg", "-k", "key.svg"], check=True, timeout=60)
-    assert check_page("sheet.svg") == (set(), set())
-    shown, explained = check_page("key.svg")
+    assert check_page("sheet.svg", 0.6) == (set(), set())
+    shown, explained = check_page("key.svg", 0.5)
     assert shown <= explained
     ever_shown |= shown
 assert ever_shown == set(LEGEND), "some kind of drop was never drawn"

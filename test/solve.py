@@ -267,9 +267,17 @@ def check(options, can_try_all=True):
         assert ("no drops at all" in story) == (not rival)
         assert numbers(r"mark in second (\d+)", story) == [length]
 
+    # The level and the steps come straight after the legend of the taps' rows.
+    paragraphs = read_paragraphs("key.svg")
+    start = paragraphs.index("How to find the taps")
+    legend, _, said_level, terms, *rest = paragraphs[start - 1:]
+    assert legend == ("hidden by the blot" if blot else "another tap drips too")
+    assert said_level == f"This puzzle is {level}." and "A tap fits if" in terms and "one covers the rest if" in terms
+    assert rest[:count] == steps
+
     # The key numbers its answers as the sheet does its questions.
     answers = ["The taps", *["Under the blot"] * bool(blot), *["When they all drip together"] * bool(meeting)]
-    headings = [line for line in read_paragraphs("key.svg") if re.match(r"\d\. ", line)]
+    headings = [line for line in paragraphs[:start] + rest[count:] if re.match(r"\d\. ", line)]
     assert headings == [f"{n}. {answer}" for n, answer in enumerate(answers, 1)]
 
     assert read_options(key.partition("Made by: drips ")[2]) == asked
