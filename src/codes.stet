@@ -1,5 +1,6 @@
 // A puzzle's code, such as 7-T4-MY: its seed, and then a part for each option that isn't at its
 // default. Codes are on printed sheets, so neither their spelling nor these defaults may change.
+import ./levels { Wanted }
 import ./puzzles { Length }
 import ./recipes { BlotLength, Meet, Recipe }
 import ./taps { Interval, Limits, TapCount }
@@ -19,11 +20,12 @@ pub data Code {
   blot: BlotLength = default_blot,
   length: Length? = none,
   meet: Meet = :either,
+  wanted: Wanted = :any,
 }
 
 pub Code is Shown {
   fn text(self) -> Text {
-    claim result.bytes == spelled(self, 6)
+    claim result.bytes == spelled(self, 7)
 
     var text = "{@seed}"
     if @taps != default_taps { text.add("-T{@taps}") }
@@ -33,6 +35,9 @@ pub Code is Shown {
     if @length is some(least) { text.add("-N{least}") }
     if @meet is :yes { text.add("-MY") }
     if @meet is :no { text.add("-MN") }
+    if @wanted is :easy { text.add("-D1") }
+    if @wanted is :medium { text.add("-D2") }
+    if @wanted is :hard { text.add("-D3") }
     text
   }
 }
@@ -41,7 +46,7 @@ pub Code is Shown {
 pub proof fn are_written_apart(a: Code, b: Code) {
   claim if a.text() == b.text() { a == b }
 
-  if spelled(a, 6) == spelled(b, 6) { same_parts(a, b, 6) }
+  if spelled(a, 7) == spelled(b, 7) { same_parts(a, b, 7) }
 }
 
 pub Code is FromText {
@@ -63,6 +68,9 @@ pub Code is FromText {
 fn with_part(code: Code, part: Str) -> Code? {
   if part == "MY" { return Code { ..code, meet: :yes } }
   if part == "MN" { return Code { ..code, meet: :no } }
+  if part == "D1" { return Code { ..code, wanted: :easy } }
+  if part == "D2" { return Code { ..code, wanted: :medium } }
+  if part == "D3" { return Code { ..code, wanted: :hard } }
 
   letter = try part.get(0)
   number = try part.bytes[1..].parse_digits(10)
@@ -81,5 +89,5 @@ pub type ShortestAboveLongest {}
 pub fn Code.recipe(self) -> Recipe {
   if @shortest > @longest { fail ShortestAboveLongest {} }
   limits = Limits { count: @taps, shortest: @shortest, longest: @longest }
-  Recipe { seed: @seed, limits, blot: @blot, length: @length, meet: @meet }
+  Recipe { seed: @seed, limits, blot: @blot, length: @length, meet: @meet, wanted: @wanted }
 }

@@ -6,13 +6,16 @@ const longest_code = Code {
   blot: 30,
   length: 120,
   meet: :yes,
+  wanted: :hard,
 }
 
 test "a code has a part for each option that isn't at its default" {
   expect Code { seed: 0 }.text() == "0"
   expect Code { seed: 7, taps: 4, meet: :no }.text() == "7-T4-MN"
   expect Code { seed: 7, shortest: 2, blot: 4 }.text() == "7-S2-B4"
-  expect longest_code.text() == "18446744073709551615-T6-S10-L30-B30-N120-MY"
+  expect Code { seed: 7, wanted: :easy }.text() == "7-D1"
+  expect Code { seed: 7, meet: :no, wanted: :medium }.text() == "7-MN-D2"
+  expect longest_code.text() == "18446744073709551615-T6-S10-L30-B30-N120-MY-D3"
 }
 
 test "a length that was given is in the code, even if it's the usual one" {
@@ -25,7 +28,7 @@ test "a code reads back, in capitals or small letters" (code: Code) {
 }
 
 test "a code can have the ends of each range, and letters of both sizes" {
-  expect Code.read("18446744073709551615-t6-S10-l30-B30-n120-mY") == longest_code
+  expect Code.read("18446744073709551615-t6-S10-l30-B30-n120-mY-d3") == longest_code
   expect Code.read("0-T2-S2-L2-B1-N1-MN")
     == Code { seed: 0, taps: 2, shortest: 2, longest: 2, blot: 1, length: 1, meet: :no }
 }
@@ -69,6 +72,10 @@ test "a code that isn't written as a sheet has it is refused" {
     "7-S3",
     "7-L10",
     "7-B0",
+    "7-D",
+    "7-D01",
+    "7-D1-MY",
+    "7-D1-D2",
   )
 
   expect Code.read(text) is none
@@ -86,6 +93,8 @@ test "a code with a number that's out of range is refused" {
     "7-B31",
     "7-N0",
     "7-N121",
+    "7-D0",
+    "7-D4",
     "7-T18446744073709551620",
   )
 

@@ -6,6 +6,14 @@ import ./strips { own_drops }
 
 pub type Level = easy | medium | hard
 
+// The level that's asked for.
+pub table Wanted | level: Level? {
+  easy           | :easy
+  medium         | :medium
+  hard           | :hard
+  any            | none
+}
+
 const max_easy_meeting = 200
 
 pub fn level_of(puzzle: Puzzle) -> Level {

@@ -7,6 +7,7 @@ import system
 import ./codes { Code, ShortestAboveLongest }
 import ./guides
 import ./keys
+import ./levels { Wanted }
 import ./puzzles { Length, Puzzle }
 import ./recipes { BlotLength, Meet, NoPuzzle, Recipe, follows, max_tries }
 import ./sheets
@@ -26,15 +27,20 @@ data Options {
   blot: BlotLength?,    // how many seconds to blot out (0 by default)
   length: Length?,      // the strip's least length, by default twice --longest plus --blot
   meet: Meet?,          // whether the taps will ever all coincide, by default either
+  level: Wanted?,       // how hard the puzzle is, by default any
 }
   where puzzle is none
-      or (seed, taps, shortest, longest, blot, length, meet)
-        is (none, none, none, none, none, none, none),
-    "--puzzle can't be given with --seed, --taps, --shortest, --longest, --blot, --length or --meet",
+      or (seed, taps, shortest, longest, blot, length, meet, level)
+        is (none, none, none, none, none, none, none, none),
+    "--puzzle can't be given with --seed, --taps, --shortest, --longest, --blot, --length, --meet or --level",
     not steps or (out, key) is (none, none), "--steps can't be given with --out or --key"
 
 Options is cli.Cli {
-  out as "-o --out FILE", key as "-k --key FILE", puzzle as "--puzzle CODE", meet as "--meet"
+  out as "-o --out FILE",
+  key as "-k --key FILE",
+  puzzle as "--puzzle CODE",
+  meet as "--meet",
+  level as "--level"
 }
 
 fn Options.code(self) -> Code {
@@ -46,6 +52,7 @@ fn Options.code(self) -> Code {
     blot: @blot else codes.default_blot,
     length: @length,
     meet: @meet else :either,
+    wanted: @level else :any,
   }
 }
 
@@ -53,8 +60,9 @@ fn Options.code(self) -> Code {
 fn command(recipe: Recipe) -> Text {
   limits = recipe.limits
   length = if recipe.length is some(least) { " --length {least}" } else { "" }
+  level = if recipe.wanted is :any { "" } else { " --level {recipe.wanted.name}" }
   "drips --seed {recipe.seed} --taps {limits.count} --shortest {limits.shortest} --longest"
-    + " {limits.longest} --blot {recipe.blot}{length} --meet {recipe.meet.name}"
+    + " {limits.longest} --blot {recipe.blot}{length} --meet {recipe.meet.name}{level}"
 }
 
 type SameFile {}
@@ -70,17 +78,19 @@ spec fn is_asked_for(code: Code, options: Options) -> Bool {
     and code.blot == (options.blot else 0)
     and code.length == options.length
     and code.meet == (options.meet else :either)
+    and code.wanted == (options.level else :any)
 }
 
 // Whether a puzzle is of the kind that its code says.
 spec fn obeys(puzzle: Puzzle, code: Code) -> Bool {
-  Code { seed, taps, shortest, longest, blot, length, meet } = code
+  Code { seed, taps, shortest, longest, blot, length, meet, wanted } = code
   shortest <= longest and follows(puzzle, Recipe {
     seed,
     limits: Limits { count: taps, shortest, longest },
     blot,
     length,
     meet,
+    wanted,
   })
 }
 
@@ -135,6 +145,12 @@ fn main() -> u8 {
         report(
           1,
           "found no puzzle in {max_tries} tries: allow more intervals, or fewer taps, or change --meet",
+        )
+      }
+      NoPuzzle(:none_of_level(level)) => {
+        report(
+          1,
+          "found no {level.name} puzzle in {max_tries} tries: change --level, or the other options",
         )
       }
       SameFile(_) => report(2, "--key is the same file as the sheet, so the key wasn't saved")

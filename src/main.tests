@@ -37,6 +37,7 @@ test "an option that's out of range is refused by name" with scenarios {
     ("--length", 121),
     ("--seed", -1),
     ("--meet", 1),
+    ("--level", 1),
   )
 
   with_tool(() => {
@@ -166,6 +167,8 @@ test "a wrong code, or one with other options, is refused and nothing is saved" 
     "7 --length 20",
     "7 --meet either",
     "7-MY --meet yes",
+    "7 --level any",
+    "7-D3 --level hard",
     "7 --shortest 12",
     "7-S12 --longest 20",
   )
@@ -181,6 +184,7 @@ test "a wrong code, or one with other options, is refused and nothing is saved" 
 test "a code that gives no puzzle fails as its options do" with scenarios {
   (code, options, exit_code, words) = each(
     ("1-S2-L4-MY", "--seed 1 --shortest 2 --longest 4 --meet yes", 1, "tries"),
+    ("1-S2-L4-MY-D1", "--seed 1 --shortest 2 --longest 4 --meet yes --level easy", 1, "--level"),
     ("1-T4-L5", "--seed 1 --taps 4 --longest 5", 2, "4 taps need 4 different intervals"),
     ("1-S12", "--seed 1 --shortest 12", 2, "drips: --shortest is above --longest (see --help)"),
   )
@@ -232,6 +236,62 @@ test "--steps is refused with a file, and nothing is printed or saved" with scen
   with_tool(() => {
     expect run_command("--seed 7 --steps {files}")
       == refusal(2, "--steps can't be given with --out or --key (see --help)")
+    expect read_file("sheet.svg") is none and read_file("key.svg") is none
+  })
+}
+
+test "--level chooses the puzzle, and its code says so unless that's any" with scenarios {
+  with_tool(() => {
+    expect run_command("--seed 1867 --meet yes --level easy --steps") == CommandResult {
+      stdout: """
+        Puzzle 1867-MY-D1 is easy.
+        1. Mark 2: only interval 9 fits. Take every 9 from 2.
+        2. Mark 4: only interval 7 fits. Take every 7 from 4.
+        3. Mark 8: intervals 8 and 10 fit, and 8 covers the rest. Take every 8 from 8.
+
+        """,
+    }
+
+    expect run_command("--puzzle 201-b4-d3 --steps") == CommandResult {
+      stdout: """
+        Puzzle 201-B4-D3 is hard.
+        1. Mark 16: intervals 4 and 8 fit, and 4 covers the rest. Take every 4 from 4.
+        2. Mark 1: intervals 8 and 9 fit, so try each. Take every 8 from 1.
+        3. Mark 10: intervals 7, 9 and 10 fit, and 9 covers the rest. Take every 9 from 1.
+
+        """,
+    }
+
+    expect run_command("--seed 31 --level any --steps") == CommandResult {
+      stdout: """
+        Puzzle 31 is medium.
+        1. Mark 2: intervals 4 and 8 fit, and 4 covers the rest. Take every 4 from 2.
+        2. Mark 5: intervals 8 and 9 fit, and 8 covers the rest. Take every 8 from 5.
+        3. Mark 7: only interval 7 fits. Take every 7 from 7.
+
+        """,
+    }
+  })
+}
+
+test "a hard puzzle's key says so and has a trial, and its sheet has only the code" with scenarios {
+  with_tool(() => {
+    expect run_command("--seed 7 --level hard --out a.svg --key a-key.svg") == CommandResult {}
+    sheet = saved("a.svg")
+    key = saved("a-key.svg")
+    expect rest_of_line(sheet, "Puzzle ") == "7-D3"
+      and rest_of_line(key, "Key to puzzle ") == "7-D3"
+    expect key.contains("This puzzle is hard.") and key.contains("so try each")
+    expect rest_of_line(key, "Made by: ").ends_with(" --meet either --level hard")
+    expect not sheet.contains("hard") and not sheet.contains("Take every")
+  })
+}
+
+test "when no try has the level, it names --level and prints and saves nothing" with scenarios {
+  output = each("", "--steps", "-o sheet.svg -k key.svg")
+  with_tool(() => {
+    expect run_command("--seed 1 --taps 2 --shortest 2 --longest 3 --level hard {output}")
+      == refusal(1, "found no hard puzzle in 2000 tries: change --level, or the other options")
     expect read_file("sheet.svg") is none and read_file("key.svg") is none
   })
 }

@@ -1,5 +1,6 @@
 // Draws random taps for a puzzle. This only proposes them, and `lengthen` decides if they'll do.
 import random
+import ./levels { Level, Wanted, level_of }
 import ./meetings { all_drip, meetings }
 import ./puzzles { Length, Puzzle, lengthen }
 import ./strips { Blot, Cell, is_blotted_by, no_blot }
@@ -17,11 +18,12 @@ pub data Recipe {
   blot: BlotLength = 0,
   length: Length? = none,  // the strip's least length
   meet: Meet = :either,
+  wanted: Wanted = :any,
 }
 
 pub const max_tries = 2000
 
-pub type NoPuzzle = too_few_intervals(TapCount) | none_found
+pub type NoPuzzle = too_few_intervals(TapCount) | none_found | none_of_level(Level)
 
 // Whether this is the kind of puzzle that the recipe asks for.
 pub spec fn follows(puzzle: Puzzle, recipe: Recipe) -> Bool {
@@ -78,9 +80,13 @@ pub fn Recipe.make(self) -> Puzzle uses nothing {
     taps = draw_taps(edit rng, @limits, @meet)
     if @meet is :no and meetings(taps) is not none { continue }
     blot = draw_blot(edit rng, @blot, length)
-    if lengthen(taps, @limits, length, blot) is some(puzzle) { return puzzle }
+    puzzle = lengthen(taps, @limits, length, blot) else continue
+
+    // The level has no part in drawing or lengthening, so each try is the same whatever is wanted.
+    if @wanted is :any or @wanted.level == level_of(puzzle) { return puzzle }
   }
 
+  if @wanted.level is some(level) { fail NoPuzzle.none_of_level(level) }
   fail NoPuzzle.none_found
 }
 

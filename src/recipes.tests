@@ -71,3 +71,21 @@ test "limits that allow no puzzle are refused" {
     meet: :no,
   }.make() fails :none_found
 }
+
+test "asking for the level that a seed already gives changes nothing" (
+  seed: u64,
+  blot: BlotLength,
+  length: Length?,
+  meet: Meet,
+) {
+  recipe = Recipe { seed, limits: usual, blot, length, meet }
+  puzzle = recipe.make()
+  wanted = Wanted.from_name(level_of(puzzle).name) else panic("each level can be asked for")
+  again = Recipe { ..recipe, wanted }.make()
+  expect again.taps == puzzle.taps and again.strip == puzzle.strip
+}
+
+test "the usual limits give a puzzle of each level" (seed: u64) {
+  wanted = each(Wanted.easy, :medium, :hard)
+  expect level_of(Recipe { seed, limits: usual, wanted }.make()) == wanted.level
+}

@@ -119,6 +119,7 @@ SETTINGS = [
     *(f"--taps 5 --longest 15 --meet yes --length {length}" for length in range(1, 121, 4)),
     *(f"--taps 6 --shortest 19 --longest 30 --blot {blot} --meet yes" for blot in range(31)),
     *(f"--taps 6 --shortest 2 --longest 30 --blot 30 --length 120 --meet {meet}" for meet in ["yes", "no"]),
+    "--taps 2 --shortest 10 --longest 30 --blot 30 --length 100 --level medium",
 ]
 
 ever_shown = set()

@@ -18,6 +18,7 @@ VALUES = {  # None leaves the option out.
     "--blot": [None, 0, 4, 14],
     "--length": [None, 4, 14, 20],
     "--meet": [None, "yes", "no"],
+    "--level": [None, "any", "medium"],
 }
 
 

@@ -102,7 +102,7 @@ def find_level(kinds, rows, meeting):
 def read_options(options):
     """Returns what the command line asks for, with the defaults that README.md gives."""
     words = options.split()
-    asked = {"taps": 3, "shortest": 3, "longest": 10, "blot": 0, "meet": "either"}
+    asked = {"taps": 3, "shortest": 3, "longest": 10, "blot": 0, "meet": "either", "level": "any"}
     asked |= {name[2:]: int(value) if value.isdigit() else value for name, value in zip(words[::2], words[1::2])}
     return SimpleNamespace(**{"length": 2 * asked["longest"] + asked["blot"], **asked})
 
@@ -118,6 +118,9 @@ def code_for(options):
         ("--length" in options, f"N{asked.length}"),
         (asked.meet == "yes", "MY"),
         (asked.meet == "no", "MN"),
+        (asked.level == "easy", "D1"),
+        (asked.level == "medium", "D2"),
+        (asked.level == "hard", "D3"),
     ]
     return "-".join([str(asked.seed), *(part for is_there, part in parts if is_there)])
 
@@ -253,6 +256,7 @@ def check(options, can_try_all=True):
 
     steps, kinds = find_steps(taps, shortest, longest, length, marks, blot)
     level = find_level(kinds, key_rows.values(), meeting)
+    assert asked.level in ("any", level)
     printed = subprocess.check_output([os.environ["PROGRAM"], *options.split(), "--steps"], text=True, timeout=60)
     assert printed == "".join(f"{line}\n" for line in [f"Puzzle {code} is {level}.", *steps])
 
@@ -281,6 +285,7 @@ def check(options, can_try_all=True):
     assert headings == [f"{n}. {answer}" for n, answer in enumerate(answers, 1)]
 
     assert read_options(key.partition("Made by: drips ")[2]) == asked
+    assert key.endswith(f"--meet {asked.meet}" if asked.level == "any" else f"--level {level}")
     assert read_paragraphs("sheet.svg") == sheet_words(code, asked, meeting is not None)
     check_options(asked, taps, length, blot, meeting is not None, bool(story))
     return meeting is not None, bool(story), level
@@ -296,6 +301,9 @@ SETTINGS = [
     "--taps 5 --shortest 2 --longest 11",
     "--taps 3 --shortest 8 --longest 30 --meet no",
     "--taps 3 --shortest 8 --longest 30 --meet yes",
+    *(f"{others} --level {level}"
+      for others in ["", "--blot 4 --length 1 --meet yes", "--taps 4 --longest 14 --blot 6 --meet no"]
+      for level in ["easy", "medium", "hard"]),
 ]
 LARGEST = "--taps 6 --shortest 2 --longest 30 --blot 30"
 

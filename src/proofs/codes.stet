@@ -1,7 +1,7 @@
 part of codes
 
 // The letters of a code's parts, in order.
-const letters: [u8; 6] = ['T', 'S', 'L', 'B', 'N', 'M']
+const letters: [u8; 7] = ['T', 'S', 'L', 'B', 'N', 'M', 'D']
 
 // What follows this letter in a code, which is nothing if the code has no such part.
 spec fn value(code: Code, letter: u8) -> [u8] {
@@ -13,6 +13,9 @@ spec fn value(code: Code, letter: u8) -> [u8] {
     'N' => if code.length is some(least) { decimal(least) } else { [] }
     'M' if code.meet is :yes => ['Y']
     'M' if code.meet is :no => ['N']
+    'D' if code.wanted is :easy => ['1']
+    'D' if code.wanted is :medium => ['2']
+    'D' if code.wanted is :hard => ['3']
     else => []
   }
 }
@@ -24,9 +27,9 @@ spec fn part_for(letter: u8, rest: [u8]) -> [u8] {
 // A code's seed, and the parts for the first `count` letters.
 spec fn spelled(code: Code, count: Int) -> [u8] {
   decreases count
-  claim every at in max(count, 0)..6 { not result.has(letters[at]) }
+  claim every at in max(count, 0)..7 { not result.has(letters[at]) }
 
-  if not 1 <= count <= 6 { return decimal(code.seed) }
+  if not 1 <= count <= 7 { return decimal(code.seed) }
   letter = letters[count - 1]
   spelled(code, count - 1) + part_for(letter, value(code, letter))
 }
@@ -40,7 +43,7 @@ proof fn same_last_part(letter: u8, a: [u8], a_rest: [u8], b: [u8], b_rest: [u8]
 
 // Codes that are spelled alike agree about their last part, and so on back to their seeds.
 proof fn same_parts(a: Code, b: Code, count: Int) {
-  require 0 <= count <= 6, spelled(a, count) == spelled(b, count)
+  require 0 <= count <= 7, spelled(a, count) == spelled(b, count)
   decreases count
   claim a.seed == b.seed
   claim every at in 0..count { value(a, letters[at]) == value(b, letters[at]) }
