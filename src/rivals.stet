@@ -72,6 +72,9 @@ fn cover(marks: [Int], candidates: [Tap], count: Size, unused: [Tap]) -> List<Ta
     }
 
     if not tap.drips_at(mark) { continue }
+
+    // The last tap has to make every mark that's left. Most don't, and this soon finds that out.
+    if count == 1 and not marks.all(other => tap.drips_at(other)) { continue }
     marks_left = marks.filter(other => not tap.drips_at(other))
     unused_left = unused.filter(other => other != tap)
     if cover(marks_left, candidates, count - 1, unused_left) is some(rest) { return [tap] + rest }

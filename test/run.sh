@@ -28,4 +28,13 @@ status=0
 test "$status" = 2
 cmp printed.svg replaced.svg
 
+# These are the slowest searches that were found for a level that no try has. Each gets 10 seconds.
+for code in 3721-T6-L30-N116-MN-D3 3-T6-S2-L30-N120-D3 3525-T6-S2-L28-B10-N6-MY-D1; do
+  status=0
+  timeout 10 "$PROGRAM" --puzzle "$code" > nothing.svg 2> error.txt || status=$?
+  test "$status" = 1
+  grep -q -e --level error.txt
+  test ! -s nothing.svg
+done
+
 "$PROGRAM" --help | grep -q usage
