@@ -103,6 +103,11 @@ fn run(options: Options) {
   // The key is drawn from the sheet's puzzle, under the same code.
   claim before keys.svg(puzzle, code, _) { last sheets.svg(puzzle, code) returned _ }
 
+  // The steps are of the puzzle that their code makes, and no file is saved with them.
+  claim before guides.text(puzzle, code) { is_asked_for(code, options) and obeys(puzzle, code) }
+  claim before guides.text(puzzle, code) { last Recipe.make(code.recipe()) returned puzzle }
+  claim if options.steps { io.save_or_print never called }
+
   code = options.code()
   recipe = code.recipe()
   puzzle = recipe.make()

@@ -3,6 +3,7 @@ import random
 import ./levels { Level, Wanted, level_of }
 import ./meetings { all_drip, meetings }
 import ./puzzles { Length, Puzzle, lengthen }
+import ./steps { steps }
 import ./strips { Blot, Cell, is_blotted_by, no_blot }
 import ./taps { Limits, Second, Tap, TapCount }
 
@@ -32,6 +33,7 @@ pub spec fn follows(puzzle: Puzzle, recipe: Recipe) -> Bool {
     and has_blot(puzzle.strip, recipe.blot)
     and meets_as_asked(puzzle.taps, recipe.meet)
     and is_quickest_first(puzzle.taps)
+    and (recipe.wanted is :any or level_of(puzzle).name == recipe.wanted.name)
 }
 
 // The strip is as long as was asked. It's longer only to fit the blot or to rule out a rival.
@@ -69,6 +71,11 @@ spec fn is_quickest_first(taps: [Tap]) -> Bool {
 // This uses no port, so nothing but the recipe can change the puzzle.
 pub fn Recipe.make(self) -> Puzzle uses nothing {
   claim if succeeds { follows(result, self) }
+
+  // Nobody who asks for an easy or a medium puzzle has to guess.
+  claim if succeeds and @wanted is :easy | :medium {
+    every step in steps(result) { step.kind is not :trial }
+  }
 
   if @limits.longest - @limits.shortest + 1 < @limits.count {
     fail NoPuzzle.too_few_intervals(@limits.count)

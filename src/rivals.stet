@@ -1,6 +1,6 @@
 // The search for a rival explanation: other taps, within the limits, that make the same marks.
 import ./strips { Cell, explains, seconds_of }
-import ./taps { Limits, Tap, drips, is_allowed }
+import ./taps { Limits, Tap, drips, is_allowed, is_in_order }
 
 // Whether a solver could hand in these taps. They may be in any order, repeat a tap or share an
 // interval, and there may be fewer of them than the limits say.
@@ -29,9 +29,18 @@ pub fn find_rival(answer: [Tap], strip: [Cell], limits: Limits) -> List<Tap>? {
   cover(seconds_of(strip, :marked), fitting_taps(strip, limits), limits.count, answer)
 }
 
-// Returns the allowed taps that never drip in a visibly empty second, the quickest first. No other
-// tap can be part of a solution.
+// Whether a tap is within the limits, and never drips in a visibly empty second.
+pub spec fn fits(tap: Tap, strip: [Cell], limits: Limits) -> Bool {
+  is_allowed(limits, tap) and every at in 0..strip.size {
+    if strip[at] == :empty { not drips(tap, at + 1) }
+  }
+}
+
+// No other tap can be part of a solution.
 pub fn fitting_taps(strip: [Cell], limits: Limits) -> List<Tap> {
+  claim every tap: Tap { result.has(tap) == fits(tap, strip, limits) }
+  claim is_in_order(result)
+
   gaps = seconds_of(strip, :empty)
   limits.allowed_taps().filter(tap => not gaps.any(gap => tap.drips_at(gap)))
 }

@@ -48,6 +48,8 @@ pub fn own_drops(taps: [Tap], index: Size, strip: [Cell]) -> List<Int> {
     result.has(second) == is_own_drop(taps, index, strip, second)
   }
 
+  claim is_rising(result)
+
   seconds_of(strip, :marked).filter(second => is_only_tap(taps, index, second))
 }
 
@@ -61,11 +63,19 @@ fn is_only_tap(taps: [Tap], index: Size, second: Int) -> Bool {
   true
 }
 
+pub spec fn is_rising(seconds: [Int]) -> Bool {
+  every j in 0..seconds.size {
+    every i in 0..j { seconds[i] < seconds[j] }
+  }
+}
+
 // Returns the seconds whose cells are of this kind, in order.
 pub fn seconds_of(strip: [Cell], kind: Cell) -> List<Int> {
   claim every second: Int {
     result.has(second) == (1 <= second <= strip.size and strip[second - 1] == kind)
   }
+
+  claim is_rising(result)
 
   var seconds = List<Int>()
   for at, cell in strip {

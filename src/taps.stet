@@ -34,9 +34,20 @@ pub spec fn is_allowed(limits: Limits, tap: Tap) -> Bool {
   limits.shortest <= tap.interval <= limits.longest
 }
 
+// The quickest tap is first, and those that share an interval go by their first drops.
+pub spec fn is_in_order(taps: [Tap]) -> Bool {
+  every j in 0..taps.size {
+    every i in 0..j {
+      taps[i].interval < taps[j].interval
+        or (taps[i].interval == taps[j].interval and taps[i].first < taps[j].first)
+    }
+  }
+}
+
 // Returns every tap that the limits allow, with every starting point.
 pub fn Limits.allowed_taps(self) -> List<Tap> {
   claim every tap: Tap { result.has(tap) == is_allowed(self, tap) }
+  claim is_in_order(result)
 
   var allowed = List<Tap>()
   for interval in @shortest..@longest + 1 {
