@@ -48,8 +48,6 @@ fn has_two_own_drops_each(puzzle: Puzzle) -> Bool {
   claim result == every index in 0..puzzle.taps.size { has_two_own_drops(puzzle, index) }
 
   for index in 0..puzzle.taps.size {
-    invariant every done in 0..index { has_two_own_drops(puzzle, done) }
-
     own = own_drops(puzzle.taps, index, puzzle.strip)
     if own.size < 2 { return false }
     prove own[0] < own[1] and own.has(own[0]) and own.has(own[1])
