@@ -28,6 +28,14 @@ test "a seed makes the puzzle that it made in the first version" {
     == ([(5, 3), (6, 3), (8, 2), (11, 8)], 30, [3, 4, 5, 6, 7, 8])
 }
 
+// Codes with a level are printed too, so the rules for steps and levels can't change either.
+test "a level makes the puzzle that it first made" {
+  expect outline(Recipe { seed: 7, limits: usual, wanted: :easy }).0 == [(5, 5), (8, 8), (10, 9)]
+  expect outline(Recipe { seed: 7, limits: usual, wanted: :hard }).0 == [(3, 2), (6, 1), (8, 2)]
+  expect outline(Recipe { seed: 7, limits: usual, blot: 4, meet: :yes, wanted: :hard }).0
+    == [(4, 1), (6, 1), (7, 4)]
+}
+
 test "the usual limits always give the puzzle that was asked for" (
   seed: u64,
   blot: BlotLength,

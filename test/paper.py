@@ -87,7 +87,8 @@ CODES = [
     "1119-T6-S2-L30-B30-N91-MY",  # the tallest key that a search found
     f"{2**64 - 1}-T6-S10-L30-B30-N120-MN",
     f"{2**64 - 1}-T6-S10-L30-B30-N100-MN-D2",  # the longest code, beside the widest picture
-    f"{2**64 - 1}-S10-L30-B10-N100-D2",  # the longest command, on a key that's hardly shrunk
+    f"{2**64 - 1}-S10-L30-B10-N100-D2",  # the longest command
+    f"{2**64 - 1}-T2-S10-L30-B10-N30-D2",  # one nearly as long, on a key that's hardly shrunk
     *(f"{length}{taps}-L30-B4-N{length}-{meet}"
       for taps in ["-T2", "", "-T4", "-T5", "-T6"] for length in [1, 60, 90, 120] for meet in ["MY", "MN"]),
 ]
