@@ -22,12 +22,13 @@ None.
 - A set with fewer taps counts as a rival, and so does one in which two taps share an interval.
 - A puzzle's own taps have different intervals, so there must be at least as many intervals as taps. The solver isn't told this, and doesn't need it. The key lists the quickest tap first.
 - Taps that a strip of 120 seconds can't single out are replaced by others. After 2,000 tries the program gives up and saves nothing. Some limits allow no puzzle: with `--meet yes`, no interval can be a multiple of another.
-- Taps of another level than `--level` are replaced too, within the same 2,000 tries, so the puzzle is the first of that level that the seed gives. The strip is never lengthened for a level's sake. Giving up takes under 10 seconds.
+- Taps of another level than `--level` are replaced too, within the same 2,000 tries, so the puzzle is the first of that level that the seed gives. Giving up takes under 10 seconds, and names `--level` even if the options allow no puzzle of any level.
 - The blot is one stretch with a visible second on each side, even if that takes more than `--length`. It may hide no drop. The sheet then still asks what's under it.
 - If the strip was lengthened, the key names the rival that its last second rules out.
 - The key ends with the command that makes the puzzle again, in later versions too. It ends with `--level` and its word, unless that's `any`. The sheet has only its code, and shows no step or level.
 - The sheet has a line for the pupil's name.
 - A code whose options don't go together, such as `7-S12`, fails with the message and exit code that those options get.
+- `--level` changes the code even when it keeps the puzzle, so `7` and `7-D1` have the same taps and strip.
 - An option whose own value is wrong is reported before a clash with `--puzzle`, so `--puzzle 7 --taps 9` names only `--taps`.
 - A page that's shrunk is centered from side to side, and its margins shrink with it.
 - Files are replaced without asking. The sheet is saved before the key, and stays if the key can't be saved. If the sheet can't be saved, the key isn't either.
