@@ -45,7 +45,7 @@ Options is cli.Cli {
 
 fn Options.code(self) -> Code {
   @puzzle else Code {
-    seed: @seed else u64(Random.below(1_000_000)),
+    seed: @seed else u64(Random.below(recipes.seed_count)),
     taps: @taps else codes.default_taps,
     shortest: @shortest else codes.default_shortest,
     longest: @longest else codes.default_longest,

@@ -24,6 +24,9 @@ pub data Recipe {
 
 pub const max_tries = 2000
 
+// A seed that the program chooses is below this, so that its code is short.
+pub const seed_count = 1_000_000
+
 pub type NoPuzzle = too_few_intervals(TapCount) | none_found | none_of_level(Level)
 
 // Whether this is the kind of puzzle that the recipe asks for.
@@ -82,19 +85,38 @@ pub fn Recipe.make(self) -> Puzzle uses nothing {
   }
 
   var rng = random.new(@seed)
-  length = @starting_length()
   for _ in 0..max_tries {
-    taps = draw_taps(edit rng, @limits, @meet)
-    if @meet is :no and meetings(taps) is not none { continue }
-    blot = draw_blot(edit rng, @blot, length)
-    puzzle = lengthen(taps, @limits, length, blot) else continue
-
-    // The level has no part in drawing or lengthening, so each try is the same whatever is wanted.
-    if @wanted is :any or @wanted.level == level_of(puzzle) { return puzzle }
+    if @attempt(edit rng) is some(puzzle) { return puzzle }
   }
 
   if @wanted.level is some(level) { fail NoPuzzle.none_of_level(level) }
   fail NoPuzzle.none_found
+}
+
+// Makes one try, and returns its puzzle if that's of the kind that was asked for.
+fn Recipe.attempt(self, edit rng: random.Rng) -> Puzzle? {
+  claim if result is some(puzzle) { follows(puzzle, self) }
+
+  taps = draw_taps(edit rng, @limits, @meet)
+  if @meet is :no and meetings(taps) is not none { return none }
+  length = @starting_length()
+  blot = draw_blot(edit rng, @blot, length)
+  puzzle = try lengthen(taps, @limits, length, blot)
+
+  // The level has no part in drawing or lengthening, so each try is the same whatever is wanted.
+  if @wanted is :any or @wanted.level == level_of(puzzle) { puzzle } else { none }
+}
+
+// Returns the intervals that this seed draws first. There have to be enough to draw from.
+pub fn Recipe.first_intervals(self) -> List<Int> {
+  var rng = random.new(@seed)
+  draw_intervals(edit rng, @limits)
+}
+
+// Whether this seed's first try gives its puzzle.
+pub fn Recipe.is_made_at_once(self) -> Bool {
+  var rng = random.new(@seed)
+  @attempt(edit rng) is not none
 }
 
 // By default there's room for two of the longest interval besides the blot. This doesn't depend on

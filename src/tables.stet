@@ -1,0 +1,44 @@
+// Finds a puzzle for a times table: one that has a tap with a chosen interval.
+//
+// The interval can't be part of the recipe, as the code on the sheet would then give that tap away.
+// So this chooses a seed whose ordinary puzzle has such a tap.
+import random
+import ./levels { Wanted }
+import ./recipes { NoPuzzle, Recipe, max_tries, seed_count }
+import ./taps { Interval }
+
+pub data NoneWithInterval { interval: Interval, wanted: Wanted }
+
+// Returns a seed with which the recipe gives a tap of this interval. That's its own if it will do.
+pub fn seed_for(recipe: Recipe, interval: Interval) -> u64 uses nothing {
+  require recipe.limits.shortest <= interval <= recipe.limits.longest
+
+  if gives(recipe, interval) { return recipe.seed }
+
+  // Each seed gets only its first try, so that this search takes about as long as one seed's.
+  var rng = random.new(recipe.seed)
+  for _ in 0..max_tries {
+    other = reseeded(edit rng, recipe, interval)
+    if other.is_made_at_once() and gives(other, interval) { return other.seed }
+  }
+
+  fail NoneWithInterval { interval, wanted: recipe.wanted }
+}
+
+// Whether the recipe makes a puzzle, and that has a tap with this interval.
+fn gives(recipe: Recipe, interval: Interval) -> Bool {
+  puzzle = recipe.make() catch NoPuzzle(reason) {
+    if reason is :too_few_intervals(_) { fail reason }
+    return false
+  }
+
+  puzzle.taps.any(tap => tap.interval == interval)
+}
+
+// Draws seeds until one's first try has this interval, as at least 2 in 29 do.
+fn reseeded(edit rng: random.Rng, recipe: Recipe, interval: Interval) -> Recipe {
+  loop {
+    other = Recipe { ..recipe, seed: u64(rng.below(seed_count)) }
+    if other.first_intervals().has(interval) { return other }
+  }
+}
