@@ -11,6 +11,7 @@ import ./levels { Wanted }
 import ./puzzles { Length, Puzzle }
 import ./recipes { BlotLength, Meet, NoPuzzle, Recipe, follows, max_tries }
 import ./sheets
+import ./tables { NoneWithInterval }
 import ./taps { Interval, Limits, TapCount }
 
 // Makes a puzzle, as SVG, in which several dripping taps have to be untangled from one strip of
@@ -28,12 +29,16 @@ data Options {
   length: Length?,      // the strip's least length, by default twice --longest plus --blot
   meet: Meet?,          // whether the taps will ever all coincide, by default either
   level: Wanted?,       // how hard the puzzle is, by default any
+  table: Interval?,     // give one tap this interval, moving to another seed if need be
 }
   where puzzle is none
-      or (seed, taps, shortest, longest, blot, length, meet, level)
-        is (none, none, none, none, none, none, none, none),
-    "--puzzle can't be given with --seed, --taps, --shortest, --longest, --blot, --length, --meet or --level",
-    not steps or (out, key) is (none, none), "--steps can't be given with --out or --key"
+      or (seed, taps, shortest, longest, blot, length, meet, level, table)
+        is (none, none, none, none, none, none, none, none, none),
+    "--puzzle can't be given with --seed, --taps, --shortest, --longest, --blot, --length, --meet, --level or --table",
+    not steps or (out, key) is (none, none), "--steps can't be given with --out or --key",
+    table is not some(interval)
+      or (shortest else codes.default_shortest) <= interval <= (longest else codes.default_longest),
+    "--table has to be from --shortest to --longest"
 
 Options is cli.Cli {
   out as "-o --out FILE",
@@ -44,7 +49,7 @@ Options is cli.Cli {
 }
 
 fn Options.code(self) -> Code {
-  @puzzle else Code {
+  code = @puzzle else Code {
     seed: @seed else u64(Random.below(recipes.seed_count)),
     taps: @taps else codes.default_taps,
     shortest: @shortest else codes.default_shortest,
@@ -54,6 +59,9 @@ fn Options.code(self) -> Code {
     meet: @meet else :either,
     wanted: @level else :any,
   }
+
+  interval = @table else return code
+  Code { ..code, seed: tables.seed_for(code.recipe(), interval) }
 }
 
 // The command line that makes this recipe's puzzle again.
@@ -138,6 +146,17 @@ fn report(exit_code: u8, message: Str) -> u8 {
   io.report(exit_code, "drips: {system.unquoted_line(message)}")
 }
 
+fn no_table_message(missing: NoneWithInterval) -> Text {
+  (kind, options) = if missing.wanted.level is some(level) {
+    ("{level.name} puzzle", "--table or --level")
+  } else {
+    ("puzzle", "--table")
+  }
+
+  "found no {kind} with an interval of {missing.interval} in {max_tries} tries: change {options},"
+    + " or the other options"
+}
+
 fn main() -> u8 {
   options = cli.read<Options>("drips") catch e { return cli.report(e) }
   run(options) catch failure {
@@ -158,6 +177,7 @@ fn main() -> u8 {
           "found no {level.name} puzzle in {max_tries} tries: change --level, or the other options",
         )
       }
+      NoneWithInterval(missing) => report(1, no_table_message(missing))
       SameFile(_) => report(2, "--key is the same file as the sheet, so the key wasn't saved")
       io.Error(e) => report(3, "couldn't write {e}")
     }

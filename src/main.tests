@@ -38,6 +38,9 @@ test "an option that's out of range is refused by name" with scenarios {
     ("--seed", -1),
     ("--meet", 1),
     ("--level", 1),
+    ("--table", -1),
+    ("--table", 0),
+    ("--table", 31),
   )
 
   with_tool(() => {
@@ -169,6 +172,8 @@ test "a wrong code, or one with other options, is refused and nothing is saved" 
     "7-MY --meet yes",
     "7 --level any",
     "7-D3 --level hard",
+    "31 --table 7",
+    "31 --table 11",
     "7 --shortest 12",
     "7-S12 --longest 20",
   )
@@ -292,6 +297,118 @@ test "when no try has the level, it names --level and prints and saves nothing" 
   with_tool(() => {
     expect run_command("--seed 1 --taps 2 --shortest 2 --longest 3 --level hard {output}")
       == refusal(1, "found no hard puzzle in 2000 tries: change --level, or the other options")
+    expect read_file("sheet.svg") is none and read_file("key.svg") is none
+  })
+}
+
+test "--table prints the same steps if the puzzle already has that interval" with scenarios {
+  with_tool(() => {
+    expect run_command("--seed 31 --table 7 --steps") == CommandResult {
+      stdout: """
+        Puzzle 31 is medium.
+        1. Mark 2: intervals 4 and 8 fit, and 4 covers the rest. Take every 4 from 2.
+        2. Mark 5: intervals 8 and 9 fit, and 8 covers the rest. Take every 8 from 5.
+        3. Mark 7: only interval 7 fits. Take every 7 from 7.
+
+        """,
+    }
+
+    expect run_command("--seed 45 --blot 4 --meet yes --level easy --table 3 --steps")
+      == CommandResult {
+        stdout: """
+          Puzzle 45-B4-MY-D1 is easy.
+          1. Mark 1: only interval 7 fits. Take every 7 from 1.
+          2. Mark 3: intervals 3, 6 and 9 fit, and 3 covers the rest. Take every 3 from 3.
+          3. Mark 16: intervals 4, 8, 9 and 10 fit, and 4 covers the rest. Take every 4 from 4.
+
+          """,
+      }
+
+    expect run_command("--seed 41 --taps 4 --shortest 5 --longest 12 --table 12 --steps")
+      == CommandResult {
+        stdout: """
+          Puzzle 41-T4-S5-L12 is medium.
+          1. Mark 13: only interval 12 fits. Take every 12 from 1.
+          2. Mark 15: intervals 6 and 12 fit, and 6 covers the rest. Take every 6 from 3.
+          3. Mark 12: intervals 5, 9 and 10 fit, and 5 covers the rest. Take every 5 from 2.
+          4. Mark 10: intervals 8, 11 and 12 fit, and 8 covers the rest. Take every 8 from 2.
+
+          """,
+      }
+  })
+}
+
+test "--table saves the same pages if the puzzle already has that interval" with scenarios {
+  with_tool(() => {
+    expect run_command("--seed 31 --out a.svg --key a-key.svg") == CommandResult {}
+    expect run_command("--seed 31 --table 7 --out b.svg --key b-key.svg") == CommandResult {}
+    expect saved("b.svg") == saved("a.svg") and saved("b-key.svg") == saved("a-key.svg")
+  })
+}
+
+test "a puzzle that --table replaces has an ordinary code and command, which make it again"
+    with scenarios {
+  with_tool(() => {
+    expect run_command("--seed 7 --meet yes --table 7 -o a.svg -k a-key.svg") == CommandResult {}
+    expect saved("a-key.svg").contains("drips every 7 seconds")
+    code = rest_of_line(saved("a.svg"), "Puzzle ")
+    expect code == "700576-MY"  // The same options have to give this one in later versions, too.
+
+    command = rest_of_line(saved("a-key.svg"), "Made by: drips ")
+    for again in ["--puzzle {code}", command] {
+      expect run_command("{again} -o b.svg -k b-key.svg") == CommandResult {}
+      expect saved("b.svg") == saved("a.svg") and saved("b-key.svg") == saved("a-key.svg")
+    }
+  })
+}
+
+test "--table works without a seed" with scenarios {
+  interval = each(3..=10)
+  with_tool(() => {
+    expect run_command("--table {interval} --steps").stdout.contains("Take every {interval} from")
+  })
+}
+
+test "a --table outside the limits is refused, and nothing is printed or saved" with scenarios {
+  options = each(
+    "--table 11",
+    "--table 2",
+    "--shortest 5 --table 4",
+    "--longest 8 --table 9",
+    "--shortest 12 --table 11",
+    "--longest 4 --table 7",
+  )
+
+  output = each("", "--steps", "-o sheet.svg -k key.svg")
+  with_tool(() => {
+    expect run_command("--seed 7 {options} {output}")
+      == refusal(2, "--table has to be from --shortest to --longest (see --help)")
+    expect read_file("sheet.svg") is none and read_file("key.svg") is none
+  })
+}
+
+test "too few intervals are reported with --table as they are without it" with scenarios {
+  with_tool(() => {
+    expect run_command("--longest 4 --table 4")
+      == refusal(2, "3 taps need 3 different intervals from --shortest to --longest")
+  })
+}
+
+test "when no try has the interval, it names --table and any --level, and saves nothing"
+    with scenarios {
+  (options, kind, names) = each(
+    ("--longest 4 --meet no", "puzzle", "--table"),
+    ("--longest 4 --meet no --level any", "puzzle", "--table"),
+    ("--longest 3 --meet no", "puzzle", "--table"),
+    ("--longest 3 --level hard", "hard puzzle", "--table or --level"),
+  )
+
+  output = each("", "--steps", "-o sheet.svg -k key.svg")
+  with_tool(() => {
+    expect run_command("--seed 1 --taps 2 --shortest 2 {options} --table 3 {output}") == refusal(
+      1,
+      "found no {kind} with an interval of 3 in 2000 tries: change {names}, or the other options",
+    )
     expect read_file("sheet.svg") is none and read_file("key.svg") is none
   })
 }

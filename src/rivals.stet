@@ -68,6 +68,7 @@ fn cover(marks: [Int], candidates: [Tap], count: Size, unused: [Tap]) -> List<Ta
   if unused.is_empty() { return none }
   mark = marks.first() else return List<Tap>()
   if count == 0 { return none }
+  if count > 1 and are_too_few(marks, candidates, count) { return none }
 
   for at, tap in candidates {
     invariant every taps: List<Tap> {
@@ -86,7 +87,10 @@ fn cover(marks: [Int], candidates: [Tap], count: Size, unused: [Tap]) -> List<Ta
     if count == 1 and not marks.all(other => tap.drips_at(other)) { continue }
     marks_left = marks.filter(other => not tap.drips_at(other))
     unused_left = unused.filter(other => other != tap)
-    if cover(marks_left, candidates, count - 1, unused_left) is some(rest) { return [tap] + rest }
+
+    // The earlier taps at this mark have been ruled out, so what's left is covered without them.
+    untried = candidates[..at].filter(other => not other.drips_at(mark)) + candidates[at..]
+    if cover(marks_left, untried, count - 1, unused_left) is some(rest) { return [tap] + rest }
 
     // Take this tap out of any cover that has it, and what remains is a cover of the marks left.
     prove every taps: List<Tap> {
@@ -94,9 +98,14 @@ fn cover(marks: [Int], candidates: [Tap], count: Size, unused: [Tap]) -> List<Ta
         if is_cover(taps, marks, candidates, count) and taps[i] == tap { includes(taps, unused) }
       }
     } by {
-      prove is_cover(taps.without(i), marks_left, candidates, count - 1)
+      prove is_cover(taps.without(i), marks_left, untried, count - 1)
     }
   }
 
   none
+}
+
+// Whether `count` taps couldn't make all of the marks, as no candidate makes its share of them.
+fn are_too_few(marks: [Int], candidates: [Tap], count: Size) -> Bool {
+  candidates.all(tap => count * marks.count(mark => tap.drips_at(mark)) < marks.size)
 }

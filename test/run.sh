@@ -37,4 +37,13 @@ for code in 3721-T6-L30-N116-MN-D3 3-T6-S2-L30-N120-D3 3525-T6-S2-L28-B10-N6-MY-
   test ! -s nothing.svg
 done
 
+# So do the slowest that were found for an interval. A quick tap makes a crowded strip, which is slow to search.
+for options in '9857 --blot 29 --level easy --table 3' '9255 --shortest 2 --blot 30 --level easy --table 2'; do
+  status=0
+  timeout 10 "$PROGRAM" --taps 6 --longest 30 --length 1 --seed $options > nothing.svg 2> error.txt || status=$?
+  test "$status" = 1
+  grep -q -e '--table or --level' error.txt
+  test ! -s nothing.svg
+done
+
 "$PROGRAM" --help | grep -q usage
