@@ -6,9 +6,11 @@ It shares nothing with the program, and reads each mark's second from the number
 import itertools
 import math
 import os
+import random
 import re
 import subprocess
 import xml.etree.ElementTree as tree
+from pathlib import Path
 from types import SimpleNamespace
 
 SVG = "{http://www.w3.org/2000/svg}"
@@ -208,6 +210,14 @@ def check_reason(key, taps):
         assert {second % int(factor) for second in drops(tap, 1000)} == {int(left)}
 
 
+def make(options):
+    """Returns all that the program makes from these options."""
+    command = [os.environ["PROGRAM"], *options.split()]
+    sheet = subprocess.check_output([*command, "-k", "key.svg"], text=True, timeout=60)
+    steps = subprocess.check_output([*command, "--steps"], text=True, timeout=60)
+    return SimpleNamespace(sheet=sheet, key=Path("key.svg").read_text(), steps=steps)
+
+
 def check(options, can_try_all=True):
     """Returns whether the taps meet, whether the strip was lengthened, and the puzzle's level."""
     command = [os.environ["PROGRAM"], *options.split(), "-o", "sheet.svg", "-k", "key.svg"]
@@ -313,6 +323,21 @@ for options in [f"--seed {seed} {setting}" for setting in SETTINGS for seed in r
     outcomes.add(check(options))
 assert len({outcome[:2] for outcome in outcomes}) == 4, "some kind of puzzle was never made"
 assert {level for _, _, level in outcomes} == {"easy", "medium", "hard"}
+
+# --table gives the pages of some seed with the same options, which is its own seed if that has the interval.
+kept = set()
+for seed, setting in enumerate(SETTINGS * 8):
+    asked = read_options(setting)
+    interval = random.Random(seed).randint(asked.shortest, asked.longest)
+    print("--seed", seed, setting, "--table", interval)
+    made = make(f"--seed {seed} {setting} --table {interval}")
+    found = int(re.match(r"Puzzle (\d+)", made.steps)[1])
+    assert f"drips every {interval} seconds" in made.key
+    assert made == make(f"--seed {found} {setting}")
+    check(f"--seed {found} {setting}")
+    assert (found == seed) == (f"drips every {interval} seconds" in make(f"--seed {seed} {setting}").key)
+    kept.add(found == seed)
+assert kept == {True, False}
 
 # Every value of each option that sets a size.
 SIZES = [
