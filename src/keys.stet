@@ -11,42 +11,55 @@ import ./working { listed }
 
 const colors = ["#c2410c", "#15803d", "#7e22ce", "#be185d", "#0e7490", "#854d0e"]
 
+// A part of the key that's only words.
+type Section { heading: Text, paragraphs: List<Text> }
+
 // `command` is the command line that makes this puzzle again.
 pub fn svg(puzzle: Puzzle, code: Code, command: Str) -> Text uses nothing {
-  var page = Page.new(sheets.title, "Key to puzzle {code}")
+  lay_out(puzzle, sections(puzzle), code, command).svg()
+}
+
+// Returns all that follows the taps' rows.
+fn sections(puzzle: Puzzle) -> List<Section> {
   asked = questions(puzzle)
+  var found = List<Section>()
   for at, question in asked {
-    match question {
-      :taps => {
-        page.heading("{at + 1}. The taps")
-        separate_taps(edit page, puzzle)
-        page.heading("How to find the taps")
-        for paragraph in guides.paragraphs(puzzle) { page.paragraph(paragraph) }
+    found.push(match question {
+      :taps => Section { heading: "How to find the taps", paragraphs: guides.paragraphs(puzzle) }
+      :blot => Section { heading: "{at + 1}. Under the blot", paragraphs: [under_the_blot(puzzle)] }
+      :meeting => Section {
+        heading: "{at + 1}. When they all drip together",
+        paragraphs: working.meeting(puzzle.taps, puzzle.strip.size),
       }
-      :blot => {
-        page.heading("{at + 1}. Under the blot")
-        page.paragraph(under_the_blot(puzzle))
-      }
-      :meeting => {
-        page.heading("{at + 1}. When they all drip together")
-        for step in working.meeting(puzzle.taps, puzzle.strip.size) { page.paragraph(step) }
-      }
-    }
+    })
   }
 
   if not asked.has(:meeting) {
-    page.heading("Why the puzzle doesn't ask when they all drip together")
-    page.paragraph(working.no_meeting(puzzle.taps))
+    found.push(Section {
+      heading: "Why the puzzle doesn't ask when they all drip together",
+      paragraphs: [working.no_meeting(puzzle.taps)],
+    })
   }
 
   if last_rival(puzzle) is some(story) {
-    page.heading("Why the strip is this long")
-    page.paragraph(story)
+    found.push(Section { heading: "Why the strip is this long", paragraphs: [story] })
+  }
+
+  found
+}
+
+fn lay_out(puzzle: Puzzle, words: [Section], code: Code, command: Str) -> Page {
+  var page = Page.new(sheets.title, "Key to puzzle {code}")
+  page.heading("1. The taps")
+  separate_taps(edit page, puzzle)
+  for section in words {
+    page.heading(section.heading)
+    for paragraph in section.paragraphs { page.paragraph(paragraph) }
   }
 
   page.add(label(margin, page.y + 28, "Made by: {command}", size: 10, color: gray))
   page.y += 28
-  page.svg()
+  page
 }
 
 fn separate_taps(edit page: Page, puzzle: Puzzle) {
