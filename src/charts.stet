@@ -1,6 +1,8 @@
 // Draws a strip of seconds, with a row under it for each tap. A long strip wraps like text.
 import markup
-import ./pages { Page, drop, gray, ink, label, line_color, margin, pale_water, text_width, water }
+import ./pages {
+  Page, drop, gray, ink, label, line_color, margin, pale_water, usual_text_width, water,
+}
 import ./strips { Cell }
 
 // What a tap's row shows in one second.
@@ -8,42 +10,45 @@ pub type Drop = dry | shared | own | hidden
 
 pub data Row { name: Text, color: Text, drops: List<Drop> }
 
-const max_columns = 30
+const min_cell_width = 21
 const max_cell_width = 40
 const names_width = 68
 const numbers_height = 22
 const bucket_height = 34
-const row_height = 24
+const usual_row_height = 24
+const tight_row_height = 20  // for a page that's been widened because it was too tall
 const gap = 8
 
 // The part of the strip that's on one line: `count` cells from the index `start`.
-type Line { start: Int, count: Int, cell_width: Int }
+type Line { start: Int, count: Int, cell_width: Int, row_height: Int }
 
 fn Line.left(self, at: Int) -> Int { margin + names_width + (at - @start) * @cell_width }
 
 fn Line.middle(self, at: Int) -> Int { @left(at) + @cell_width / 2 }
 
 // The lines are about equally long, and break at a multiple of 5, which is easier to count from.
-fn lines_for(length: Size) -> List<Line> {
+fn lines_for(length: Size, text_width: Int) -> List<Line> {
+  max_columns = (text_width - names_width) / min_cell_width / 5 * 5
   line_count = length.ceil_div(max_columns)
   columns = if line_count == 1 { length } else { length.ceil_div(line_count).round_up(5) }
   cell_width = min((text_width - names_width) / columns, max_cell_width)
+  row_height = if text_width > usual_text_width { tight_row_height } else { usual_row_height }
   List.filled_by(line_count, i => {
-    Line { start: i * columns, count: min(columns, length - i * columns), cell_width }
+    Line { start: i * columns, count: min(columns, length - i * columns), cell_width, row_height }
   })
 }
 
 pub fn draw(edit page: Page, strip: [Cell], rows: [Row]) {
   require not strip.is_empty()
 
-  for line in lines_for(strip.size) {
+  for line in lines_for(strip.size, page.text_width) {
     page.add(numbers(line, page.y))
     page.y += numbers_height
     page.add(bucket_row(strip, line, page.y))
     page.y += bucket_height + gap
     for row in rows {
       page.add(tap_row(row, strip, line, page.y))
-      page.y += row_height
+      page.y += line.row_height
     }
 
     page.y += gap
@@ -87,11 +92,11 @@ fn blot(line: Line, at: Int, middle: Int) -> Html {
 }
 
 fn tap_row(row: Row, strip: [Cell], line: Line, top: Int) -> Html {
-  y = top + row_height / 2
+  y = top + line.row_height / 2
   var shapes: List<Html> = [label(margin, y + 5, row.name, color: row.color, is_bold: true)]
   for at in line.start..line.start + line.count {
     fill = if strip[at] is :blotted { "#e3e6ea" } else { "white" }
-    shapes.push(box(line, at, top, row_height, fill, line_color))
+    shapes.push(box(line, at, top, line.row_height, fill, line_color))
     shapes.push(symbol(row.drops[at], line.middle(at), y, row.color))
   }
 
@@ -114,8 +119,9 @@ fn box(line: Line, at: Int, top: Int, height: Int, fill: Str, outline: Str) -> H
 
 test "the lines hold each second once, and stay inside the margins" {
   length = each(1..=120)
+  text_width = each(usual_text_width, 1013, 1226)
   var next = 0
-  for line in lines_for(length) {
+  for line in lines_for(length, text_width) {
     expect line.start == next and line.count > 0 and line.cell_width >= 21
     next += line.count
     expect line.left(next) <= margin + text_width

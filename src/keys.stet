@@ -2,7 +2,7 @@
 import ./charts { Drop, Row }
 import ./codes { Code }
 import ./guides
-import ./pages { Page, gray, label, margin }
+import ./pages { Page, TextWidth, gray, label, margin, usual_text_width }
 import ./puzzles { Puzzle }
 import ./sheets { letter, questions }
 import ./strips { is_own_drop, own_drops, seconds_of }
@@ -11,12 +11,28 @@ import ./working { listed }
 
 const colors = ["#c2410c", "#15803d", "#7e22ce", "#be185d", "#0e7490", "#854d0e"]
 
+const min_percent_size = 60
+
+// A key that would be shrunk below that is laid out at the first of these widths that's enough.
+// One holds 45 seconds on a line, and the other is the widest that prints at that size.
+const wider_text_widths = [1013, 1226]
+
 // A part of the key that's only words.
 type Section { heading: Text, paragraphs: List<Text> }
 
 // `command` is the command line that makes this puzzle again.
 pub fn svg(puzzle: Puzzle, code: Code, command: Str) -> Text uses nothing {
-  lay_out(puzzle, sections(puzzle), code, command).svg()
+  fitted(puzzle, sections(puzzle), code, command).svg()
+}
+
+fn fitted(puzzle: Puzzle, words: [Section], code: Code, command: Str) -> Page {
+  var page = lay_out(puzzle, words, code, command, usual_text_width)
+  for text_width in wider_text_widths {
+    if page.percent_size() >= min_percent_size { break }
+    page = lay_out(puzzle, words, code, command, text_width)
+  }
+
+  page
 }
 
 // Returns all that follows the taps' rows.
@@ -48,8 +64,14 @@ fn sections(puzzle: Puzzle) -> List<Section> {
   found
 }
 
-fn lay_out(puzzle: Puzzle, words: [Section], code: Code, command: Str) -> Page {
-  var page = Page.new(sheets.title, "Key to puzzle {code}")
+fn lay_out(
+  puzzle: Puzzle,
+  words: [Section],
+  code: Code,
+  command: Str,
+  text_width: TextWidth,
+) -> Page {
+  var page = Page.new(sheets.title, "Key to puzzle {code}", text_width)
   page.heading("1. The taps")
   separate_taps(edit page, puzzle)
   for section in words {

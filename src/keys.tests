@@ -54,3 +54,53 @@ test "the key gives the level and the steps, between the taps' rows and the next
 
   expect parts.map(words => key.find_bytes(words) else panic("the key lacks a part")).is_sorted()
 }
+
+// More than any key says: each list is as long as it can be, and each number has the most digits.
+fn wordiest() -> List<Section> {
+  intervals = listed(List.filled_by(29, i => "{i + 2}"))
+  step = "6. Mark 120: intervals {intervals} fit, and 30 covers the rest. Take every 30 from 30."
+  blot = "The blot hides marks in seconds {listed(List.filled(30, "119"))}."
+
+  big = 30.pow(6)
+  working = "A, B, C, D and E meet at {List.filled(8, "{big}").join(", ")} and so on. The first of"
+    + " these that F shares is {big}. That happens again every {big} seconds, which is the lowest"
+    + " common multiple of {big} and 30."
+  answer =
+    "The strip ends at 120, so they next all drip together in second {big} + 120 × {big} = {big}."
+  rival = "Without its last second, the strip would have another explanation, with fewer taps:"
+    + " {listed(List.filled(6, "every 30 from 30"))}. That would put a mark in second 120, which is empty."
+
+  terms = guides.paragraphs(puzzle(pair, 16, no_blot))[1]
+  parts: List<List<Text>> = [
+    ["This puzzle is medium.", terms] + List.filled(6, step),
+    [blot],
+    List.filled(5, working) + [answer],
+    [rival],
+  ]
+
+  parts.map(paragraphs => Section { heading: "Heading", paragraphs })
+}
+
+test "the tallest rows with the most words that a key could have are at 60% or more" {
+  code = Code { seed: 7, taps: 6, longest: 30, blot: 30, length: 120, meet: :yes }
+  expect fitted(code.recipe().make(), wordiest(), code, "").percent_size() >= 60
+}
+
+test "a real key with every section says no more than the wordiest" {
+  code = Code { seed: 1119, taps: 6, shortest: 2, longest: 30, blot: 30, length: 91, meet: :yes }
+  real = sections(code.recipe().make())
+  most = wordiest()
+  expect real.map(section => section.paragraphs.size)
+    == most.map(section => section.paragraphs.size)
+  for at, section in real {
+    for i, paragraph in section.paragraphs { expect paragraph.size <= most[at].paragraphs[i].size }
+  }
+}
+
+test "a key is widened only as far as it needs" {
+  (text, text_width) = each(("7", 698), ("3-T6-L16-MY", 698), ("7-T6-L30-B30-N120-MY", 1013))
+  code = Code.read(text) else panic("that's no code")
+  made = code.recipe().make()
+  page = fitted(made, sections(made), code, "")
+  expect page.text_width == text_width and page.percent_size() >= 60
+}

@@ -202,7 +202,13 @@ test "a code that gives no puzzle fails as its options do" with scenarios {
   })
 }
 
-test "the sheet and the key of a big puzzle are A4, and leave nothing out" with scenarios {
+fn view_height(page: Str) -> Int {
+  view = page.cut_text("viewBox='").1 else panic("the page has no view")
+  view.cut('\'').0.words().last()?.to_int() else panic("the view has no height")
+}
+
+test "the sheet and the key of a big puzzle are A4, at 60% or more, and leave nothing out"
+    with scenarios {
   (options, code, length, meeting) = each(
     ("--seed 3 --taps 6 --longest 16 --meet yes", "3-T6-L16-MY", 39, "13932."),
     ("--puzzle 7-T6-L30-B30-N120-MY", "7-T6-L30-B30-N120-MY", 120, "353613."),
@@ -218,6 +224,7 @@ test "the sheet and the key of a big puzzle are A4, and leave nothing out" with 
       expect page.contains(">{length}<") and not page.contains(">{length + 1}<")
       expect page.count(">Tap F<") == page.count(">Bucket<")
       expect page.cut('>').0.contains(" width='794' height='1123' ")
+      expect view_height(page) * 60 <= 1123 * 100
     }
   })
 }

@@ -2,7 +2,7 @@
 import markup
 
 pub const margin = 48
-pub const text_width = 698
+pub const usual_text_width = 698
 
 pub const ink = "#1d2b3a"
 pub const gray = "#5f6f80"
@@ -11,23 +11,27 @@ pub const water = "#1668b3"
 pub const pale_water = "#e9f3fc"
 
 // A page is A4.
-const width = text_width + 2 * margin
+const width = usual_text_width + 2 * margin
 const height = 1123
 
 // This has a browser fit the page to one side of its paper, whatever size that is.
 const print_style: Html = "<style>@media print \{ svg:root \{ width: 100%; height: 100% } }</style>"
 
-// An SVG can't wrap text. This many characters fit on a line, even in a wide font.
-const line_chars = 88
+// An SVG can't wrap text. This many characters fit on a usual line, even in a wide font.
+const usual_line_chars = 88
+
+// The room between the margins. A page that has more than the usual is shrunk to fit.
+pub type TextWidth = Int where it >= usual_text_width
 
 pub type Page {
   title: Text,
+  pub readonly text_width: TextWidth,
   shapes: List<Html> = [],
   pub y: Int = margin,  // the top of the space that's still free
 }
 
-pub fn Page.new(title: Str, subtitle: Str) -> Page {
-  var page = Page { title: "{title}: {subtitle}" }
+pub fn Page.new(title: Str, subtitle: Str, text_width: TextWidth = usual_text_width) -> Page {
+  var page = Page { title: "{title}: {subtitle}", text_width }
   page.add(label(margin, margin + 26, title, size: 27, is_bold: true))
   page.add(label(margin, margin + 52, subtitle, size: 15, color: gray))
   page.y += 68
@@ -43,7 +47,7 @@ pub fn Page.heading(edit self, text: Str) {
 
 pub fn Page.paragraph(edit self, text: Str) {
   var lines = List<Html>()
-  for line in wrapped(text) {
+  for line in wrapped(text, usual_line_chars * @text_width / usual_text_width) {
     lines.push(label(margin, @y + 15, line))
     @y += 20
   }
@@ -52,7 +56,7 @@ pub fn Page.paragraph(edit self, text: Str) {
   @y += 6
 }
 
-fn wrapped(text: Str) -> List<Text> {
+fn wrapped(text: Str, line_chars: Int) -> List<Text> {
   var lines = List<Text>(), line = ""
   for word in text.words() {
     if not line.is_empty() and line.char_count() + 1 + word.char_count() > line_chars {
@@ -87,29 +91,33 @@ pub fn drop(x: Int, y: Int, kind: Str, fill: Str, outline: Str) -> Html {
 // The part of the drawing that's scaled to fill the page. Its top is at 0.
 type View { left: Int, width: Int, height: Int }
 
-// Returns the view for a drawing that ends at `bottom`. One that's too tall is shrunk and centered.
-fn view_for(bottom: Int) -> View {
+// Returns the view for a drawing that ends at `bottom`. One that's too big is shrunk and centered.
+fn view_for(text_width: TextWidth, bottom: Int) -> View {
   // The whole drawing is in view, with its margins.
-  claim result.left <= 0 and result.left + result.width >= width
+  claim result.left <= 0 and result.left + result.width >= text_width + 2 * margin
   claim result.height >= bottom + margin
 
   // The view has the page's shape, to within a pixel.
   claim (result.width * height - result.height * width).abs() < height
 
   // A drawing that fits is left as it is, and any other is shrunk just enough.
-  claim if bottom + margin <= height {
+  claim if bottom + margin <= height and text_width == usual_text_width {
     result == View { left: 0, width, height }
   } else {
-    result.height == bottom + margin
+    result.height == bottom + margin or result.width == text_width + 2 * margin
   }
 
-  view_height = max(bottom + margin, height)
+  drawn_width = text_width + 2 * margin
+  view_height = max(bottom + margin, (drawn_width * height).ceil_div(width))
   view_width = view_height * width / height
-  View { left: (width - view_width) / 2, width: view_width, height: view_height }
+  View { left: (drawn_width - view_width) / 2, width: view_width, height: view_height }
 }
 
+// How large the page prints, as a percentage of its usual size, rounded down.
+pub fn Page.percent_size(self) -> Int { 100 * height / view_for(@text_width, @y).height }
+
 pub fn Page.svg(self) -> Text {
-  view = view_for(@y)
+  view = view_for(@text_width, @y)
   lines = @shapes.map(shape => on_own_line(shape))
   document: Html = """
     <svg xmlns='http://www.w3.org/2000/svg' width='{width}' height='{height}' viewBox='{view.left} 0 {view.width} {view.height}' font-family='Helvetica, Arial, sans-serif'>
@@ -125,9 +133,9 @@ pub fn Page.svg(self) -> Text {
 fn on_own_line(shape: Html) -> Html { "{shape}\n" }
 
 test "a paragraph wraps between words" {
-  full = "x".repeat(line_chars - 2) + " y"
-  expect wrapped(full) == [full]
-  expect wrapped("{full} z") == [full, "z"]
+  full = "x".repeat(usual_line_chars - 2) + " y"
+  expect wrapped(full, usual_line_chars) == [full]
+  expect wrapped("{full} z", usual_line_chars) == [full, "z"]
 }
 
 test "a page is shrunk only when it's full, and stays A4" {
@@ -141,4 +149,18 @@ test "a page is shrunk only when it's full, and stays A4" {
   var page = Page.new("Title", "Subtitle")
   page.y = bottom
   expect page.svg().contains("width='794' height='1123' viewBox='{view}'")
+}
+
+test "a wide page is shrunk to fit both ways, and is centered" {
+  (text_width, bottom, view, percent) = each(
+    (1013, 116, "0 0 1109 1569", 71),
+    (1013, 1823, "-106 0 1322 1871", 60),
+    (1013, 1824, "-107 0 1323 1872", 59),
+    (1226, 116, "0 0 1322 1870", 60),
+  )
+
+  var page = Page.new("Title", "Subtitle", text_width)
+  page.y = bottom
+  expect page.svg().contains("width='794' height='1123' viewBox='{view}'")
+  expect page.percent_size() == percent
 }

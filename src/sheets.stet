@@ -3,7 +3,7 @@ import markup
 import ./charts { Drop, Row }
 import ./codes { Code }
 import ./meetings { all_drip, next_meeting }
-import ./pages { Page, drop, gray, ink, label, margin, pale_water, text_width, water }
+import ./pages { Page, drop, gray, ink, label, margin, pale_water, usual_text_width, water }
 import ./puzzles { Puzzle }
 import ./strips { Cell }
 import ./taps { Limits, Second }
@@ -93,7 +93,7 @@ fn answer_lines(question: Question, tap_count: Size) -> List<Text> {
 
 // The taps and their bucket, in the top right corner.
 fn picture(tap_count: Size) -> Html {
-  right = margin + text_width - 12
+  right = margin + usual_text_width - 12
   left = right - 26 * tap_count - 14
   var shapes: List<Html> = [
     "<path d='M{left - 12} 30H{right + 12}' stroke='{gray}' stroke-width='6' stroke-linecap='round'/>",

@@ -4,6 +4,7 @@
 That script knows a shape by its class, so it would count a mark that's white, covered, in the wrong
 row or off the page. This one looks at where each shape is, and how it's painted.
 """
+import math
 import os
 import re
 import subprocess
@@ -11,6 +12,7 @@ import xml.etree.ElementTree as tree
 
 SVG = "{http://www.w3.org/2000/svg}"
 WIDTH, HEIGHT, MARGIN = 794, 1123, 48  # A4, at 96 pixels to the inch
+KEY_WIDTHS = [WIDTH, 1109, 1322]  # A big key may be drawn wider, before it's shrunk.
 LEGEND = {"own": "only this tap drips", "shared": "another tap drips too", "hidden": "hidden by the blot"}
 
 
@@ -61,27 +63,29 @@ def check_row(row, middles, page_width):
     return top, top + height
 
 
-def check_frame(root, least_scale):
+def check_frame(root, widths):
     """Returns the width and height that a page's shapes have to stay in, before any shrinking."""
     assert ints(root, "width", "height") == [WIDTH, HEIGHT], "the page isn't A4"
     left, top, width, height = (int(number) for number in root.get("viewBox").split())
     assert abs(width - height * WIDTH / HEIGHT) < 1 and "preserveAspectRatio" not in root.attrib, "it's shrunk unevenly"
-    assert top == 0 and left <= 0 and abs(2 * left + width - WIDTH) <= 1, "it's off center"
+    drawn = min(widths, key=lambda other: abs(2 * left + width - other))
+    assert top == 0 and left <= 0 and abs(2 * left + width - drawn) <= 1, "it's off center"
     paper = root.find(SVG + "rect")
     assert [int(paper.get("x", 0)), *ints(paper, "width", "height")] == [left, width, height], "it isn't all white"
 
-    # A page is shrunk only until its last line is above the margin. A sheet has a gap after that line.
+    # A page is shrunk only until its sides are in and its last line is above the margin. A sheet has a gap after that line.
     last_line = max(int(text.get("y")) for text in root.iter(SVG + "text"))
     assert HEIGHT <= height and last_line + MARGIN <= height
-    assert height == HEIGHT or height <= last_line + 20 + MARGIN, "it's shrunk more than it needs"
-    assert HEIGHT / height >= least_scale, "it's shrunk more than README.md says"
-    return WIDTH, height
+    least = math.ceil(drawn * HEIGHT / WIDTH)
+    assert height == least or least < height <= last_line + 20 + MARGIN, "it's shrunk more than it needs"
+    assert HEIGHT / height >= 0.6, "it's shrunk more than README.md says"
+    return drawn, height
 
 
-def check_page(path, least_scale):
+def check_page(path, widths):
     """Returns the kinds of drop that the rows show, and those that the legend explains."""
     root = tree.parse(path).getroot()
-    page_width, page_height = check_frame(root, least_scale)
+    page_width, page_height = check_frame(root, widths)
 
     bands, shown, explained = set(), set(), set()  # A band is the top and bottom of a line or a row.
     shapes = list(root)
@@ -120,6 +124,7 @@ SETTINGS = [
     *(f"--taps 6 --shortest 19 --longest 30 --blot {blot} --meet yes" for blot in range(31)),
     *(f"--taps 6 --shortest 2 --longest 30 --blot 30 --length 120 --meet {meet}" for meet in ["yes", "no"]),
     "--taps 2 --shortest 10 --longest 30 --blot 30 --length 100 --level medium",
+    *(f"--taps {taps} --shortest 2 --longest 30 --blot 30 --length {length} --meet yes" for taps in [5, 6] for length in range(60, 121)),
 ]
 
 ever_shown = set()
@@ -127,8 +132,8 @@ for seed, setting in enumerate(SETTINGS):
     options = f"--seed {2**64 - 1 - seed} {setting}"  # The longest numbers make the longest lines.
     print(options)
     subprocess.run([os.environ["PROGRAM"], *options.split(), "-o", "sheet.svg", "-k", "key.svg"], check=True, timeout=60)
-    assert check_page("sheet.svg", 0.6) == (set(), set())
-    shown, explained = check_page("key.svg", 0.5)
+    assert check_page("sheet.svg", [WIDTH]) == (set(), set())
+    shown, explained = check_page("key.svg", KEY_WIDTHS)
     assert shown <= explained
     ever_shown |= shown
 assert ever_shown == set(LEGEND), "some kind of drop was never drawn"
