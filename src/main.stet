@@ -11,7 +11,7 @@ import ./levels { Wanted }
 import ./puzzles { Length, Puzzle }
 import ./recipes { BlotLength, Meet, NoPuzzle, Recipe, follows, max_tries }
 import ./sheets
-import ./tables { NoneWithInterval }
+import ./tables { NoneWithInterval, has_interval }
 import ./taps { Interval, Limits, TapCount }
 
 // Makes a puzzle, as SVG, in which several dripping taps have to be untangled from one strip of
@@ -49,6 +49,12 @@ Options is cli.Cli {
 }
 
 fn Options.code(self) -> Code {
+  // --table keeps a seed whose puzzle already has that interval, so it changes nothing on a page.
+  claim if succeeds and @seed is some(seed) and @table is some(interval) {
+    own = Code { ..result, seed }.recipe()
+    if (own.make() succeeds) and has_interval(own.make(), interval) { result.seed == seed }
+  }
+
   code = @puzzle else Code {
     seed: @seed else u64(Random.below(recipes.seed_count)),
     taps: @taps else codes.default_taps,
@@ -76,10 +82,10 @@ fn command(recipe: Recipe) -> Text {
 type SameFile {}
 
 // Whether this is the code that was given, or else the code of the options, with README.md's
-// defaults.
+// defaults. Only --table may change the seed.
 spec fn is_asked_for(code: Code, options: Options) -> Bool {
   if options.puzzle is some(given) { return code == given }
-  (options.seed is none or options.seed == code.seed)
+  (options.seed is none or options.table is not none or options.seed == code.seed)
     and code.taps == (options.taps else 3)
     and code.shortest == (options.shortest else 3)
     and code.longest == (options.longest else 10)
@@ -102,8 +108,16 @@ spec fn obeys(puzzle: Puzzle, code: Code) -> Bool {
   })
 }
 
+spec fn has_table(puzzle: Puzzle, options: Options) -> Bool {
+  options.table is not some(interval) or has_interval(puzzle, interval)
+}
+
 fn run(options: Options) {
   claim before sheets.svg(puzzle, code) { is_asked_for(code, options) and obeys(puzzle, code) }
+
+  // The puzzle has a tap for the times table that was asked for.
+  claim before sheets.svg(puzzle, _) { has_table(puzzle, options) }
+  claim before guides.text(puzzle, _) { has_table(puzzle, options) }
 
   // The puzzle is made from the code that's on its sheet, and from nothing else.
   claim before sheets.svg(puzzle, code) { last Recipe.make(code.recipe()) returned puzzle }

@@ -2,6 +2,8 @@
 import ./strips { Cell, explains, seconds_of }
 import ./taps { Limits, Tap, drips, is_allowed, is_in_order }
 
+part proofs/rivals
+
 // Whether a solver could hand in these taps. They may be in any order, repeat a tap or share an
 // interval, and there may be fewer of them than the limits say.
 pub spec fn is_solution(taps: [Tap], strip: [Cell], limits: Limits) -> Bool {
@@ -107,5 +109,12 @@ fn cover(marks: [Int], candidates: [Tap], count: Size, unused: [Tap]) -> List<Ta
 
 // Whether `count` taps couldn't make all of the marks, as no candidate makes its share of them.
 fn are_too_few(marks: [Int], candidates: [Tap], count: Size) -> Bool {
+  require not marks.is_empty(), count > 0
+  claim every taps: List<Tap> {
+    if result { not is_cover(taps, marks, candidates, count) }
+  } by {
+    shares_add_up(taps, marks, count)
+  }
+
   candidates.all(tap => count * marks.count(mark => tap.drips_at(mark)) < marks.size)
 }

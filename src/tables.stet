@@ -4,14 +4,26 @@
 // So this chooses a seed whose ordinary puzzle has such a tap.
 import random
 import ./levels { Wanted }
+import ./puzzles { Puzzle }
 import ./recipes { NoPuzzle, Recipe, max_tries, seed_count }
 import ./taps { Interval }
 
 pub data NoneWithInterval { interval: Interval, wanted: Wanted }
 
+pub spec fn has_interval(puzzle: Puzzle, interval: Int) -> Bool {
+  any tap in puzzle.taps { tap.interval == interval }
+}
+
 // Returns a seed with which the recipe gives a tap of this interval. That's its own if it will do.
 pub fn seed_for(recipe: Recipe, interval: Interval) -> u64 uses nothing {
   require recipe.limits.shortest <= interval <= recipe.limits.longest
+  claim if succeeds {
+    has_interval(Recipe { ..recipe, seed: result }.make(), interval)
+  }
+
+  claim if (recipe.make() succeeds) and has_interval(recipe.make(), interval) {
+    succeeds and result == recipe.seed
+  }
 
   if gives(recipe, interval) { return recipe.seed }
 
