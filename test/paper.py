@@ -84,7 +84,8 @@ CODES = [
     "3-T6-L16-MY",
     "7-T6-L30-B30-N120-MY",
     "11544-T6-S6-L30-B30-N91-MY",
-    "1119-T6-S2-L30-B30-N91-MY",  # the tallest key that a search found
+    "1119-T6-S2-L30-B30-N91-MY",
+    "935468-T6-S12-L28-B30-N91-MY",  # the tallest widened key that a search found
     f"{2**64 - 1}-T6-S10-L30-B30-N120-MN",
     f"{2**64 - 1}-T6-S10-L30-B30-N100-MN-D2",  # the longest code, beside the widest picture
     f"{2**64 - 1}-S10-L30-B10-N100-D2",  # the longest command
