@@ -26,7 +26,7 @@ None.
 - Taps of another level than `--level` are replaced too, within the same 2,000 tries, so the puzzle is the first of that level that the seed gives. Giving up takes under 10 seconds, and names `--level` even if the options allow no puzzle of any level.
 - If the seed gives no tap of `--table`'s interval, or no puzzle at all, `--table` moves to another seed, below a million, that does. The code and the key's command have that seed, and never N, since a code with N in it would give a tap away (rule 5).
 - `--table` gets 2,000 tries of its own, each of them with a tap of that interval. Giving up takes under 10 seconds, and names `--table`, and `--level` if one was asked for, even if the options allow no puzzle at all.
-- A `--table` that isn't from `--shortest` to `--longest` is reported before anything else that's wrong with those two.
+- A `--table` that isn't from `--shortest` to `--longest` is reported before those two are found to be in the wrong order, or too close for the taps.
 - The blot is one stretch with a visible second on each side, even if that takes more than `--length`. It may hide no drop. The sheet then still asks what's under it.
 - If the strip was lengthened, the key names the rival that its last second rules out.
 - The key ends with the command that makes the puzzle again, in later versions too. It ends with `--level` and its word, unless that's `any`. The sheet has only its code, and shows no step or level.
