@@ -29,3 +29,29 @@ Two other rules bear on it. `--seed 15 --level easy` has a 7 by itself, so `--ta
 - Malformed numbers and codes, clashing options, and the largest seed.
 - Saving to a folder, a missing folder, a full or closed output, pipes, a hard link and a dangling link.
 - Six pages in Chromium, by eye, including the tallest key and the longest code.
+
+## 2027-01-09, a second look, at fc075af
+
+The code is the same as in the review above, so its bug is still there. I looked where that review didn't.
+
+### Bug, very small: `/dev/tty` gets the key onto the terminal that has the sheet
+**Input,** at a terminal:
+
+    drips --seed 7 --key /dev/tty
+    drips --seed 7 --out /dev/tty --key /dev/stdout
+
+**The right answer:** only the sheet, and exit code 2. NOTES.md says so for a `--key` that leads to the "file, pipe or device" that the sheet goes to, and that's what `--key $(tty)` and `--key /dev/stderr` get at the same terminal.
+
+**What it did:** each printed the sheet and then the key, and exited with 0. Nothing is lost and no file is touched, so it may be enough to name the exception in NOTES.md.
+
+### For the owner to decide
+- **A new sheet can be left beside an old key.** NOTES.md says that the sheet stays if the key can't be saved. After `drips --seed 1 -o a.svg -k k.svg`, I ran the same with `--seed 2` under `ulimit -f 18`, which leaves room for only the sheet. It exited with 3 and named k.svg, and left puzzle 2 beside the key to puzzle 1. Forty runs at once to the same two files also left an odd pair, and all exited with 0. Each page was whole, and the codes on them show the mismatch.
+
+### What I tried, and found nothing wrong with
+- The key's words: its working, its reason that the taps never meet, its last rival, the steps and the level. I put 10,000 random command lines through test/solve.py's checks, without its search for a second answer. For each of the 9,469 that gave a puzzle, asking for its own level kept its steps.
+- 3,000 command lines against the first finished version (ca2954a) and the one that added codes (d1a066b). The exit codes, taps, strips and answers were the same.
+- What comes out of the printer. I read four of Chromium's PDFs, on A4 and US Letter, and nothing was cut off. On 792 pages in two fonts, no words overlapped other words or a shape.
+- A class set: seeds 1 to 1,000 with each of nine settings, seven of them with `--table`. At least 27 of the first 30 seeds had different taps. 200 runs started together without `--seed` got 200 codes.
+- About 14,000 searches with `--table`, 2,200 of them bred to be slow. None took over 2 seconds. The slowest that test/run.sh has took 3.4.
+- A save that's cut short, which leaves the old file whole. A private key file, which stays private. Descriptors, `>(…)`, a loop of links, and very long or non-UTF-8 names.
+- Repeated options, where the last one wins, and near misses such as `-key`, `-o -` and a code with a pasted hyphen or space, which are refused.
