@@ -7,6 +7,8 @@ fn refusal(exit_code: u8, message: Str) -> CommandResult {
   CommandResult { exit_code, stderr: "drips: {message}\n" }
 }
 
+fn giving_up(message: Str) -> CommandResult { refusal(1, "{message}; another --seed may find one") }
+
 test "it saves the same sheet that it prints" with scenarios {
   with_tool(() => {
     printed = run_command("--seed 7")
@@ -53,9 +55,8 @@ test "when there's no puzzle, it says why and saves nothing" with scenarios {
   with_tool(() => {
     expect run_command("--longest 4 -o sheet.svg")
       == refusal(2, "3 taps need 3 different intervals from --shortest to --longest")
-    expect run_command("--longest 5 --meet no -o sheet.svg") == refusal(
-      1,
-      "found no puzzle in 2000 tries: allow more intervals, or fewer taps, or change --meet",
+    expect run_command("--longest 5 --meet no -o sheet.svg") == giving_up(
+      "found no puzzle in 2000 tries: allow more intervals, or fewer taps, or change --meet"
     )
     expect read_file("sheet.svg") is none
   })
@@ -303,7 +304,7 @@ test "when no try has the level, it names --level and prints and saves nothing" 
   output = each("", "--steps", "-o sheet.svg -k key.svg")
   with_tool(() => {
     expect run_command("--seed 1 --taps 2 --shortest 2 --longest 3 --level hard {output}")
-      == refusal(1, "found no hard puzzle in 2000 tries: change --level, or the other options")
+      == giving_up("found no hard puzzle in 2000 tries: change --level, or the other options")
     expect read_file("sheet.svg") is none and read_file("key.svg") is none
   })
 }
@@ -412,10 +413,46 @@ test "when no try has the interval, it names --table and any --level, and saves 
 
   output = each("", "--steps", "-o sheet.svg -k key.svg")
   with_tool(() => {
-    expect run_command("--seed 1 --taps 2 --shortest 2 {options} --table 3 {output}") == refusal(
-      1,
-      "found no {kind} with an interval of 3 in 2000 tries: change {names}, or the other options",
+    expect run_command("--seed 1 --taps 2 --shortest 2 {options} --table 3 {output}") == giving_up(
+      "found no {kind} with an interval of 3 in 2000 tries: change {names}, or the other options"
     )
     expect read_file("sheet.svg") is none and read_file("key.svg") is none
+  })
+}
+
+test "giving up suggests another seed, which may find a puzzle with the same options"
+    with scenarios {
+  (options, unlucky_seed, lucky_seed, message) = each(
+    (
+      "--taps 5 --meet yes --level easy",
+      1,
+      0,
+      "found no easy puzzle in 2000 tries: change --level, or the other options",
+    ),
+    (
+      "--taps 4 --shortest 2 --longest 12 --meet yes --level easy --table 12",
+      3,
+      0,
+      "found no easy puzzle with an interval of 12 in 2000 tries: change --table or --level, or the other options",
+    ),
+  )
+
+  with_tool(() => {
+    expect run_command("--seed {unlucky_seed} {options}") == giving_up(message)
+    expect run_command("--seed {lucky_seed} {options}").exit_code == 0
+  })
+}
+
+test "giving up suggests another seed even where none would help" with scenarios {
+  options = each(
+    "--seed 1 --shortest 2 --longest 4 --meet yes",
+    "--shortest 2 --longest 4 --meet yes",
+    "--puzzle 1-S2-L4-MY",
+  )
+
+  with_tool(() => {
+    expect run_command(options) == giving_up(
+      "found no puzzle in 2000 tries: allow more intervals, or fewer taps, or change --meet"
+    )
   })
 }
