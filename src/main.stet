@@ -172,6 +172,12 @@ fn no_table_message(missing: NoneWithInterval) -> Text {
 }
 
 fn main() -> u8 {
+  // Exit code 1 is for giving up, and always comes with the advice to try another seed.
+  claim if result == 1 { report(1) called }
+  claim before report(exit_code, message) {
+    if exit_code == 1 { message.ends_with("; another --seed may find one") }
+  }
+
   options = cli.read<Options>("drips") catch e { return cli.report(e) }
   run(options) catch failure {
     return match failure {
