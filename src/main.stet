@@ -160,6 +160,9 @@ fn report(exit_code: u8, message: Str) -> u8 {
   io.report(exit_code, "drips: {system.unquoted_line(message)}")
 }
 
+// A search that ran out of tries can't tell whether the options or the seed were at fault.
+fn give_up(message: Str) -> u8 { report(1, "{message}; another --seed may find one") }
+
 fn no_table_message(missing: NoneWithInterval) -> Text {
   (kind, options) = if missing.wanted.level is some(level) {
     ("{level.name} puzzle", "--table or --level")
@@ -186,18 +189,16 @@ fn main() -> u8 {
         report(2, "{count} taps need {count} different intervals from --shortest to --longest")
       }
       NoPuzzle(:none_found) => {
-        report(
-          1,
-          "found no puzzle in {max_tries} tries: allow more intervals, or fewer taps, or change --meet",
+        give_up(
+          "found no puzzle in {max_tries} tries: allow more intervals, or fewer taps, or change --meet"
         )
       }
       NoPuzzle(:none_of_level(level)) => {
-        report(
-          1,
-          "found no {level.name} puzzle in {max_tries} tries: change --level, or the other options",
+        give_up(
+          "found no {level.name} puzzle in {max_tries} tries: change --level, or the other options"
         )
       }
-      NoneWithInterval(missing) => report(1, no_table_message(missing))
+      NoneWithInterval(missing) => give_up(no_table_message(missing))
       SameFile(_) => report(2, "--key is the same file as the sheet, so the key wasn't saved")
       io.Error(e) => report(3, "couldn't write {e}")
     }
