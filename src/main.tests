@@ -9,6 +9,13 @@ fn refusal(exit_code: u8, message: Str) -> CommandResult {
 
 fn giving_up(message: Str) -> CommandResult { refusal(1, "{message}; another --seed may find one") }
 
+fn without_key(problem: Str, code: Str) -> CommandResult {
+  refusal(
+    3,
+    "couldn't write {problem}; the sheet was made without its key, and --puzzle {code} makes both again",
+  )
+}
+
 test "it saves the same sheet that it prints" with scenarios {
   with_tool(() => {
     printed = run_command("--seed 7")
@@ -73,10 +80,11 @@ test "the sheet stays if the key can't be saved, and no key is saved without its
     with scenarios {
   with_tool(() => {
     expect run_command("--seed 7 -o sheet.svg -k missing/key.svg")
-      == refusal(3, "couldn't write \"missing/key.svg\": no such file or folder")
+      == without_key("\"missing/key.svg\": no such file or folder", "7")
     expect read_file("sheet.svg") == run_command("--seed 7").stdout
 
-    expect run_command("-o missing/sheet.svg -k key.svg").exit_code == 3
+    expect run_command("-o missing/sheet.svg -k key.svg")
+      == refusal(3, "couldn't write \"missing/sheet.svg\": no such file or folder")
     expect read_file("key.svg") is none
   })
 }
@@ -454,5 +462,26 @@ test "giving up suggests another seed even where none would help" with scenarios
     expect run_command(options) == giving_up(
       "found no puzzle in 2000 tries: allow more intervals, or fewer taps, or change --meet"
     )
+  })
+}
+
+test "a sheet that's left without its key is reported with its code" with scenarios {
+  (options, code) = each(("--seed 2 --blot 4", "2-B4"), ("--seed 15 --table 7", "679931"))
+  with_tool(() => {
+    expect run_command("{options} --out a.svg --key missing/k.svg")
+      == without_key("\"missing/k.svg\": no such file or folder", code)
+    expect saved("a.svg") == run_command("--puzzle {code}").stdout
+  })
+}
+
+test "a random sheet that's printed without its key is reported with its code" with scenarios {
+  options = each("", "--table 7 --level hard")
+  with_tool(() => {
+    result = run_command("{options} --key missing/k.svg")
+    code = rest_of_line(result.stdout, "Puzzle ")
+    expect result == CommandResult {
+      ..without_key("\"missing/k.svg\": no such file or folder", code),
+      stdout: run_command("--puzzle {code}").stdout,
+    }
   })
 }

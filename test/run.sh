@@ -28,6 +28,17 @@ status=0
 test "$status" = 2
 cmp printed.svg replaced.svg
 
+# With room for only the sheet, the old key stays whole, and the message has the new sheet's code.
+"$PROGRAM" --seed 1 --out a.svg --key k.svg
+cp k.svg old-key.svg
+"$PROGRAM" --seed 2 > new-sheet.svg
+status=0
+(ulimit -f $(($(wc -c < new-sheet.svg) / 512 + 1)); "$PROGRAM" --seed 2 --out a.svg --key k.svg) 2> error.txt || status=$?
+test "$status" = 3
+cmp new-sheet.svg a.svg
+cmp old-key.svg k.svg
+grep -q 'k.svg.*; the sheet was made without its key, and --puzzle 2 makes both again$' error.txt
+
 # These are the slowest searches that were found for a level that no try has. Each gets 10 seconds.
 for code in 3721-T6-L30-N116-MN-D3 3-T6-S2-L30-N120-D3 3525-T6-S2-L28-B10-N6-MY-D1; do
   status=0
