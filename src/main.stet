@@ -181,6 +181,20 @@ fn main() -> u8 {
     if exit_code == 1 { message.ends_with("; another --seed may find one") }
   }
 
+  // Once the sheet is out, a failure to write has exit code 3 and gives the code on that sheet.
+  claim before report(exit_code, message) {
+    if io.save_or_print returned _ and is_sheets_file never returned true {
+      exit_code == 3 and any sheets.svg(_, code) returned _ {
+        message.ends_with(
+          "; the sheet was made without its key, and --puzzle {code} makes both again"
+        )
+      }
+    }
+  }
+
+  // No failure to write a page goes unreported.
+  claim if result != 3 { io.save_or_print never failed }
+
   options = cli.read<Options>("drips") catch e { return cli.report(e) }
   run(options) catch failure {
     return match failure {

@@ -1,5 +1,5 @@
 // These tests run the real main on a simulated machine.
-import server/scenarios { CommandResult, read_file, run_command }
+import server/scenarios { CommandResult, main_host, read_file, run_command, write_file }
 
 fn with_tool(scene: fn()) { scenarios.run(main, autostart: false, scene) }
 
@@ -483,5 +483,42 @@ test "a random sheet that's printed without its key is reported with its code" w
       ..without_key("\"missing/k.svg\": no such file or folder", code),
       stdout: run_command("--puzzle {code}").stdout,
     }
+  })
+}
+
+test "whichever call to the disk fails, both pages are whole and the message says what was made"
+    with scenarios {
+  reason = "the system reported an error"
+  with_tool(() => {
+    expect run_command("--seed 1 -o old.svg -k old-key.svg") == CommandResult {}
+    expect run_command("--seed 2 -o new.svg -k new-key.svg") == CommandResult {}
+    var messages = Set<Text>(), calls_before = 0
+    loop {
+      write_file("a.svg", saved("old.svg"))
+      write_file("k.svg", saved("old-key.svg"))
+      main_host().edit_disk(disk => { disk.failing_calls = [calls_before] })
+      result = run_command("--seed 2 -o a.svg -k k.svg")
+      messages.add(result.stderr)
+
+      // A page whose save fails may still be new, since the last call comes after it's in place.
+      (sheet, key) = (saved("a.svg"), saved("k.svg"))
+      if result == refusal(3, "couldn't write \"a.svg\": {reason}") {
+        expect [saved("old.svg"), saved("new.svg")].has(sheet) and key == saved("old-key.svg")
+      } else if result == without_key("\"a.svg\": {reason}", "2") {
+        // The sheet was saved, but couldn't be compared with the key's file.
+        expect sheet == saved("new.svg") and key == saved("old-key.svg")
+      } else if result == without_key("\"k.svg\": {reason}", "2") {
+        expect sheet == saved("new.svg") and [saved("old-key.svg"), saved("new-key.svg")].has(key)
+      } else {
+        expect result == CommandResult {}
+        expect sheet == saved("new.svg") and key == saved("new-key.svg")
+      }
+
+      ended_before_failure = main_host().edit_disk(disk => not disk.failing_calls.is_empty())
+      if ended_before_failure { break }
+      calls_before += 1
+    }
+
+    expect messages.size == 4
   })
 }
