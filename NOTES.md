@@ -15,6 +15,7 @@ None.
 9. A step that isn't a trial follows from the sheet and the earlier steps alone, and the steps find exactly the puzzle's taps, each once.
 10. A puzzle has the level that I asked for, and an easy or medium one never needs a trial.
 11. With `--table N`, my puzzle has a tap with the interval N, and obeys all my other options. If my seed and options already give such a tap, `--table` changes nothing.
+12. If I get a sheet but its key can't be written, the message gives the code on that sheet.
 
 ## Other rules that a user would notice
 - Seconds are numbered from 1, and a first drop falls from second 1 to the tap's interval. The sheet prints this limit, with the shortest allowed interval as its example.
@@ -36,5 +37,6 @@ None.
 - An option whose own value is wrong is reported before a clash with `--puzzle`, so `--puzzle 7 --taps 9` names only `--taps`.
 - A page that's shrunk is centered from side to side, and its margins shrink with it.
 - Only a key that would be shrunk below 60% is laid out wider. Its strip may then break into lines at other seconds than the sheet's.
-- Files are replaced without asking. The sheet is saved before the key, and stays if the key can't be saved. If the sheet can't be saved, the key isn't either.
-- If `--key` leads to the file, pipe or device that the sheet is saved or printed to, even by a link, only the sheet goes there, and the exit code is 2. The program can't see past a pipe, so `drips --key a.svg | cat > a.svg` isn't caught.
+- Files are replaced without asking. If the sheet can't be saved, the key isn't either, and the message has no code.
+- If the disk fails at the very end of a save, the page is reported as not written, though its file may already hold the whole new page.
+- If `--key` leads to the file, pipe or device that the sheet is saved or printed to, even by a link, only the sheet goes there, and the exit code is 2. That's a wrong option, so its message has no code. The program can't see past a pipe, so `drips --key a.svg | cat > a.svg` isn't caught.

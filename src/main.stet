@@ -81,6 +81,9 @@ fn command(recipe: Recipe) -> Text {
 
 type SameFile {}
 
+// The sheet with this code was saved or printed, and its key couldn't be written.
+type NoKey { code: Code, cause: io.Error }
+
 // Whether this is the code that was given, or else the code of the options, with README.md's
 // defaults. Only --table may change the seed.
 spec fn is_asked_for(code: Code, options: Options) -> Bool {
@@ -144,8 +147,12 @@ fn run(options: Options) {
   // Two names can only be compared once the file exists. The sheet is saved first, so a file that's
   // named twice never holds the answers.
   key = options.key else return
-  if is_sheets_file(key.path(), options.out?.path(), replaced) { fail SameFile {} }
-  io.save_or_print(key.path(), add => add(keys.svg(puzzle, code, command(recipe))))
+  {
+    if is_sheets_file(key.path(), options.out?.path(), replaced) { fail SameFile {} }
+    io.save_or_print(key.path(), add => add(keys.svg(puzzle, code, command(recipe))))
+  } catch io.Error(cause) {
+    fail NoKey { code, cause }
+  }
 }
 
 // Whether the key would go where the sheet was saved or printed, or to the file that the sheet
@@ -214,6 +221,12 @@ fn main() -> u8 {
       }
       NoneWithInterval(missing) => give_up(no_table_message(missing))
       SameFile(_) => report(2, "--key is the same file as the sheet, so the key wasn't saved")
+      NoKey { code, cause } => {
+        report(
+          3,
+          "couldn't write {cause}; the sheet was made without its key, and --puzzle {code} makes both again",
+        )
+      }
       io.Error(e) => report(3, "couldn't write {e}")
     }
   }
