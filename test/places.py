@@ -5,6 +5,7 @@ With two files, each holds its own page and nothing else. With one, it holds the
 else, and the program says that the key wasn't saved.
 """
 import itertools
+import os
 import subprocess
 import tempfile
 from pathlib import Path
@@ -62,3 +63,14 @@ for sheet, key, key_file, exists in itertools.product(WAYS + PRINTED, WAYS, ["a.
     if outcome != (REFUSED if is_shared else (0, b"", PAGES)):
         wrong.append(f"exit {outcome[0]}: {script}")
 assert not wrong, "\n".join([*wrong, f"{len(wrong)} ways went wrong"])
+
+# A key that's printed to a pipe that nobody reads is reported with the sheet's code, by any name.
+reader, abandoned_pipe = os.pipe()
+os.close(reader)
+os.symlink("/dev/stdout", "link-to-stdout")
+for name in ["/dev/stdout", "/dev/fd/1", "/dev/./stdout", "/dev//stdout", "/dev/fd/../fd/1", "link-to-stdout"]:
+    command = [os.environ["PROGRAM"], "--seed", "7", "--out", "a.svg", "--key", name]
+    done = subprocess.run(command, stdout=abandoned_pipe, stderr=subprocess.PIPE, text=True, timeout=60)
+    ending = "it's closed; the sheet was made without its key, and --puzzle 7 makes both again\n"
+    assert done.returncode == 3 and done.stderr.endswith(ending), done
+    assert Path("a.svg").read_bytes() == PAGES["a.svg"]
