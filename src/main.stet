@@ -149,9 +149,19 @@ fn run(options: Options) {
   key = options.key else return
   {
     if is_sheets_file(key.path(), options.out?.path(), replaced) { fail SameFile {} }
-    io.save_or_print(key.path(), add => add(keys.svg(puzzle, code, command(recipe))))
+    write_key(key.path(), keys.svg(puzzle, code, command(recipe)))
   } catch io.Error(cause) {
     fail NoKey { code, cause }
+  }
+}
+
+// save_or_print would print to these names too, but a closed pipe would then end the program before
+// it could report the missing key.
+fn write_key(path: Path, page: Str) {
+  if path.display() is "/dev/stdout" | "/dev/fd/1" {
+    io.write_stdout(page)
+  } else {
+    io.save_or_print(path, add => add(page))
   }
 }
 
@@ -200,7 +210,9 @@ fn main() -> u8 {
   }
 
   // No failure to write a page goes unreported.
-  claim if result != 3 { io.save_or_print never failed }
+  claim if result != 3 {
+    io.save_or_print never failed and io.write_stdout never failed
+  }
 
   options = cli.read<Options>("drips") catch e { return cli.report(e) }
   run(options) catch failure {
