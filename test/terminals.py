@@ -1,0 +1,59 @@
+#!/usr/bin/env python3
+"""Runs the program at a terminal, and checks that the key never follows the sheet onto one."""
+import fcntl
+import os
+import subprocess
+import tempfile
+import termios
+import tty
+from concurrent.futures import ThreadPoolExecutor
+from contextlib import suppress
+from pathlib import Path
+
+SHEET = subprocess.check_output([os.environ["PROGRAM"], "--seed", "7", "--key", "key.svg"], timeout=60)
+KEY = Path("key.svg").read_bytes()
+REFUSAL = b"drips: --key is the same file as the sheet, so the key wasn't saved\n"
+
+
+def read_screen(screen):
+    shown = b""
+    with suppress(OSError):  # This is how Linux says that nobody has the terminal open any more.
+        while chunk := os.read(screen, 65536):
+            shown += chunk
+    os.close(screen)
+    return shown
+
+
+def run(line):
+    """Runs a shell's line at the terminal $MINE, with another one at $OTHER.
+
+    Returns the exit code, and what each terminal and each .svg file got, if it got anything.
+    """
+    screens, (mine, other) = zip(os.openpty(), os.openpty())
+    tty.setraw(mine)
+    tty.setraw(other)
+    with tempfile.TemporaryDirectory(dir=".") as folder, ThreadPoolExecutor() as pool:
+        shell = subprocess.Popen(
+            ["bash", "-o", "pipefail", "-c", line],
+            cwd=folder,
+            env={**os.environ, "MINE": os.ttyname(mine), "OTHER": os.ttyname(other)},
+            stdin=mine, stdout=mine, stderr=mine,
+            start_new_session=True,
+            preexec_fn=lambda: fcntl.ioctl(0, termios.TIOCSCTTY, 0),
+        )
+        shown = pool.map(read_screen, screens)
+        try:
+            shell.wait(timeout=60)
+        finally:
+            shell.kill()
+            os.close(mine)
+            os.close(other)
+        got = dict(zip(["mine", "other"], shown))
+        got.update((file.name, file.read_bytes()) for file in Path(folder).glob("*.svg"))
+    return shell.returncode, {place: contents for place, contents in got.items() if contents}
+
+
+for options in ["--key /dev/stderr", "--key /dev/tty", "--out /dev/tty --key /dev/stdout"]:
+    assert run(f'"$PROGRAM" --seed 7 {options}') == (2, {"mine": SHEET + REFUSAL}), options
+for options in ["--out a.svg", "> a.svg", "| cat > a.svg"]:
+    assert run(f'"$PROGRAM" --seed 7 --key /dev/tty {options}') == (0, {"a.svg": SHEET, "mine": KEY}), options
