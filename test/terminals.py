@@ -1,6 +1,7 @@
 #!/usr/bin/env python3
 """Runs the program at a terminal, and checks that the key never follows the sheet onto one."""
 import fcntl
+import itertools
 import os
 import subprocess
 import tempfile
@@ -57,3 +58,28 @@ for options in ["--key /dev/stderr", "--key /dev/tty", "--out /dev/tty --key /de
     assert run(f'"$PROGRAM" --seed 7 {options}') == (2, {"mine": SHEET + REFUSAL}), options
 for options in ["--out a.svg", "> a.svg", "| cat > a.svg"]:
     assert run(f'"$PROGRAM" --seed 7 --key /dev/tty {options}') == (0, {"a.svg": SHEET, "mine": KEY}), options
+
+# Each redirection of standard output, and each name for a page, with the place that it leads to.
+STDOUTS = {"": "mine", "> /dev/tty": "mine", "> $OTHER": "other", "> a.svg": "a.svg", "| cat > a.svg": "a.svg"}
+SETUP = "ln -s /dev/tty link; exec 3> /dev/tty 4> $OTHER"
+NAMES = {
+    **dict.fromkeys(["/dev/tty", "/dev/../dev/tty", "link", "$MINE", "/dev/stdin", "/dev/stderr", "/dev/fd/3"], "mine"),
+    **dict.fromkeys(["$OTHER", "/dev/fd/4"], "other"),
+    "b.svg": "b.svg",
+}
+
+# Two places each get their own page. One place gets only the sheet, and the key is refused.
+wrong = []
+for stdout, printed_to in STDOUTS.items():
+    places = {**NAMES, "/dev/stdout": printed_to}
+    outs = {"": printed_to, **{f"--out {name}": place for name, place in places.items()}}
+    for (out, sheet_place), (key, key_place) in itertools.product(outs.items(), places.items()):
+        if sheet_place == key_place:
+            expected = 2, {"mine": SHEET + REFUSAL} if sheet_place == "mine" else {sheet_place: SHEET, "mine": REFUSAL}
+        else:
+            expected = 0, {sheet_place: SHEET, key_place: KEY}
+        line = f'{SETUP}; "$PROGRAM" --seed 7 {out} --key {key} {stdout}'
+        outcome = run(line)
+        if outcome != expected:
+            wrong.append(f"exit {outcome[0]}: {line}")
+assert not wrong, "\n".join([*wrong, f"{len(wrong)} ways went wrong"])
