@@ -39,4 +39,4 @@ None.
 - Only a key that would be shrunk below 60% is laid out wider. Its strip may then break into lines at other seconds than the sheet's.
 - Files are replaced without asking. If the sheet can't be saved, the key isn't either, and the message has no code.
 - If the disk fails at the very end of a save, the page is reported as not written, though its file may already hold the whole new page.
-- If `--key` leads to the file, pipe or device that the sheet is saved or printed to, even by a link, only the sheet goes there, and the exit code is 2. That's a wrong option, so its message has no code. The program can't see past a pipe, so `drips --key a.svg | cat > a.svg` isn't caught.
+- If `--key` leads to the file, pipe or device that the sheet is saved or printed to, even by a link or by way of `/dev/tty`, only the sheet goes there, and the exit code is 2. That's a wrong option, so its message has no code. The program can't see past a pipe, so `drips --key a.svg | cat > a.svg` isn't caught. README.md has its limits at a terminal.

@@ -13,6 +13,7 @@ import ./recipes { BlotLength, Meet, NoPuzzle, Recipe, follows, max_tries }
 import ./sheets
 import ./tables { NoneWithInterval, has_interval }
 import ./taps { Interval, Limits, TapCount }
+import ./terminals
 
 // Makes a puzzle, as SVG, in which several dripping taps have to be untangled from one strip of
 // marks.
@@ -169,8 +170,9 @@ fn write_key(path: Path, page: Str) {
 // replaced. A name such as /dev/stdout still leads to that one, and a key there would be lost.
 fn is_sheets_file(key: Path, out: Path?, replaced: io.Stat?) -> Bool {
   file = io.stat(key) else return false
-  sheet = io.stat(out else "/dev/stdout")
-  [sheet, replaced].any(other => other is some(stat) and stat.is_same_file(file))
+  sheet: Path = out else "/dev/stdout"
+  [io.stat(sheet), replaced].any(other => other is some(stat) and stat.is_same_file(file))
+    or terminals.are_aliases(key, sheet)
 }
 
 fn report(exit_code: u8, message: Str) -> u8 {

@@ -59,6 +59,10 @@ for options in ["--key /dev/stderr", "--key /dev/tty", "--out /dev/tty --key /de
 for options in ["--out a.svg", "> a.svg", "| cat > a.svg"]:
     assert run(f'"$PROGRAM" --seed 7 --key /dev/tty {options}') == (0, {"a.svg": SHEET, "mine": KEY}), options
 
+# A program that has left its terminal has no /dev/tty, so that key can't be written.
+exit_code, got = run('setsid -w "$PROGRAM" --seed 7 --key /dev/tty 2> $OTHER')
+assert exit_code == 3 and got["mine"] == SHEET and got["other"].endswith(b" --puzzle 7 makes both again\n")
+
 # Each redirection of standard output, and each name for a page, with the place that it leads to.
 STDOUTS = {"": "mine", "> /dev/tty": "mine", "> $OTHER": "other", "> a.svg": "a.svg", "| cat > a.svg": "a.svg"}
 SETUP = "ln -s /dev/tty link; exec 3> /dev/tty 4> $OTHER"
