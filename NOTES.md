@@ -16,6 +16,7 @@ None.
 10. A puzzle has the level that I asked for, and an easy or medium one never needs a trial.
 11. With `--table N`, my puzzle has a tap with the interval N, and obeys all my other options. If my seed and options already give such a tap, `--table` changes nothing.
 12. If I get a sheet but its key can't be written, the message gives the code on that sheet.
+13. Given the seed that a puzzle's code begins with, and its other options, asking for its own level keeps its taps and strip, with or without `--table`.
 
 ## Other rules that a user would notice
 - Seconds are numbered from 1, and a first drop falls from second 1 to the tap's interval. The sheet prints this limit, with the shortest allowed interval as its example.

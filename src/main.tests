@@ -522,3 +522,29 @@ test "whichever call to the disk fails, both pages are whole and the message say
     expect messages.size == 4
   })
 }
+
+test "--level comes before --table, and keeps a puzzle when it's given the seed in its code"
+    with scenarios {
+  moved_steps = """
+    1. Mark 2: only interval 7 fits. Take every 7 from 2.
+    2. Mark 4: intervals 5 and 10 fit, and 5 covers the rest. Take every 5 from 4.
+    3. Mark 6: intervals 8, 9 and 10 fit, and 9 covers the rest. Take every 9 from 6.
+
+    """
+
+  with_tool(() => {
+    expect run_command("--seed 15 --table 7 --steps")
+      == CommandResult { stdout: "Puzzle 679931 is easy.\n{moved_steps}" }
+    expect run_command("--seed 679931 --table 7 --level easy --steps")
+      == CommandResult { stdout: "Puzzle 679931-D1 is easy.\n{moved_steps}" }
+    expect run_command("--seed 15 --table 7 --level easy --steps") == CommandResult {
+      stdout: """
+        Puzzle 15-D1 is easy.
+        1. Mark 2: only interval 9 fits. Take every 9 from 2.
+        2. Mark 3: intervals 3, 6 and 9 fit, and 3 covers the rest. Take every 3 from 3.
+        3. Mark 4: intervals 7 and 8 fit, and 7 covers the rest. Take every 7 from 4.
+
+        """,
+    }
+  })
+}

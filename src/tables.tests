@@ -1,3 +1,4 @@
+import ./levels { level_of }
 import ./puzzles { Length }
 import ./recipes { BlotLength, Meet }
 import ./taps { Limits }
@@ -59,4 +60,22 @@ test "limits that allow no such puzzle are refused" {
 
   crowded = Limits { ..limits, count: 4 }
   expect seed_for(Recipe { seed: 1, limits: crowded }, 3) fails NoPuzzle.too_few_intervals(4)
+}
+
+test "with the seed in its code, asking for a puzzle's level keeps it, with or without its interval" (
+  seed: u64,
+  blot: BlotLength,
+  length: Length?,
+  meet: Meet,
+  interval: UsualInterval,
+) {
+  asked = Recipe { seed, limits: usual, blot, length, meet }
+  coded = Recipe { ..asked, seed: seed_for(asked, interval) }
+  puzzle = coded.make()
+
+  wanted = Wanted.from_name(level_of(puzzle).name) else panic("each level can be asked for")
+  leveled = Recipe { ..coded, wanted }
+  again = leveled.make()
+  expect again.taps == puzzle.taps and again.strip == puzzle.strip
+  expect seed_for(leveled, interval) == coded.seed
 }

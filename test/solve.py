@@ -3,6 +3,7 @@
 
 It shares nothing with the program, and reads each mark's second from the number that's above it.
 """
+import io
 import itertools
 import math
 import os
@@ -337,6 +338,14 @@ for seed, setting in enumerate(SETTINGS * 8):
     check(f"--seed {found} {setting}")
     assert (found == seed) == (f"drips every {interval} seconds" in make(f"--seed {seed} {setting}").key)
     kept.add(found == seed)
+
+    # With the seed that its code begins with, asking for its level keeps its taps and strip.
+    level = re.match(r"Puzzle \S+ is (\w+)", made.steps)[1]
+    chart = read_page(io.StringIO(made.key))[1:]
+    for table in ["", f"--table {interval}"]:
+        again = make(f"--seed {found} {setting} --level {level} {table}")
+        assert read_page(io.StringIO(again.key))[1:] == chart
+        assert again.steps.splitlines()[1:] == made.steps.splitlines()[1:]
 assert kept == {True, False}
 
 # Every value of each option that sets a size.
