@@ -212,6 +212,7 @@ fn main() -> u8 {
   }
 
   // No failure to write a page goes unreported.
+  claim if result == 3 { report(3) called }
   claim if result != 3 {
     io.save_or_print never failed and io.write_stdout never failed
   }
