@@ -201,6 +201,7 @@ test "a code that gives no puzzle fails as its options do" with scenarios {
     ("1-S2-L4-MY-D1", "--seed 1 --shortest 2 --longest 4 --meet yes --level easy", 1, "--level"),
     ("1-T4-L5", "--seed 1 --taps 4 --longest 5", 2, "4 taps need 4 different intervals"),
     ("1-S12", "--seed 1 --shortest 12", 2, "drips: --shortest is above --longest (see --help)"),
+    ("7-S12", "--seed 7 --shortest 12", 2, "drips: --shortest is above --longest (see --help)"),
   )
 
   with_tool(() => {
@@ -404,8 +405,9 @@ test "a --table outside the limits is refused, and nothing is printed or saved" 
 }
 
 test "too few intervals are reported with --table as they are without it" with scenarios {
+  seed = each("", "--seed 7")
   with_tool(() => {
-    expect run_command("--longest 4 --table 4")
+    expect run_command("{seed} --longest 4 --table 4")
       == refusal(2, "3 taps need 3 different intervals from --shortest to --longest")
   })
 }
@@ -543,6 +545,70 @@ test "--level comes before --table, and keeps a puzzle when it's given the seed 
         1. Mark 2: only interval 9 fits. Take every 9 from 2.
         2. Mark 3: intervals 3, 6 and 9 fit, and 3 covers the rest. Take every 3 from 3.
         3. Mark 4: intervals 7 and 8 fit, and 7 covers the rest. Take every 7 from 4.
+
+        """,
+    }
+  })
+}
+
+test "--steps follows every other option, however it's given" with scenarios {
+  with_tool(() => {
+    expect run_command(
+      "--seed 3 --taps 4 --shortest 5 --longest 14 --blot 6 --length 9 --meet no --steps"
+    )
+      == CommandResult {
+        stdout: """
+          Puzzle 3-T4-S5-L14-B6-N9-MN is hard.
+          1. Mark 19: intervals 11, 12, 13 and 14 fit, and 11 covers the rest. Take every 11 from 8.
+          2. Mark 2: intervals 8 and 13 fit, so try each. Take every 8 from 2.
+          3. Mark 21: intervals 6, 11, 12, 13 and 14 fit, and 6 covers the rest. Take every 6 from 3.
+          4. Mark 13: intervals 5, 10, 13 and 14 fit, and 5 covers the rest. Take every 5 from 3.
+
+          """,
+      }
+
+    expect run_command("--puzzle 18446744073709551615-t2-s2-l6-n12-d2 --steps") == CommandResult {
+      stdout: """
+        Puzzle 18446744073709551615-T2-S2-L6-N12-D2 is medium.
+        1. Mark 3: only interval 4 fits. Take every 4 from 3.
+        2. Mark 5: only interval 6 fits. Take every 6 from 5.
+
+        """,
+    }
+
+    expect run_command("--seed 7 --level hard --table 9 --steps") == CommandResult {
+      stdout: """
+        Puzzle 908664-D3 is hard.
+        1. Mark 5: only interval 9 fits. Take every 9 from 5.
+        2. Mark 3: intervals 7 and 9 fit, so try each. Take every 7 from 3.
+        3. Mark 4: intervals 4, 6, 8 and 10 fit, and 4 covers the rest. Take every 4 from 4.
+
+        """,
+    }
+  })
+}
+
+test "--help describes each option" with scenarios {
+  with_tool(() => {
+    expect run_command("--help") == CommandResult {
+      stdout: """
+        usage: drips [options]
+        Makes a puzzle, as SVG, in which several dripping taps have to be untangled from one strip of
+        marks.
+          -o, --out FILE  save the puzzle here instead of printing it
+          -k, --key FILE  save the key here
+          --steps         print the puzzle's level and the steps that solve it, and no sheet
+          --puzzle CODE   make the puzzle with this code again, in place of the options below
+          --seed N        the code's first number, which is random if it's left out
+          --taps N        how many taps drip (3 by default)
+          --shortest N    the shortest interval that's allowed, in seconds (3 by default)
+          --longest N     the longest interval that's allowed, in seconds (10 by default)
+          --blot N        how many seconds to blot out (0 by default)
+          --length N      the strip's least length, by default twice --longest plus --blot
+          --meet NAME     whether the taps will ever all coincide, by default either (one of yes, no, either)
+          --level NAME    how hard the puzzle is, by default any (one of easy, medium, hard, any)
+          --table N       give one tap this interval, moving to another seed if need be
+          -h, --help
 
         """,
     }
