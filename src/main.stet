@@ -8,12 +8,12 @@ import ./codes { Code, ShortestAboveLongest }
 import ./guides
 import ./keys
 import ./levels { Wanted }
+import ./places { KeyInSheetsPlace }
 import ./puzzles { Length, Puzzle }
 import ./recipes { BlotLength, Meet, NoPuzzle, Recipe, follows, max_tries }
 import ./sheets
 import ./tables { NoneWithInterval, has_interval }
 import ./taps { Interval, Limits, TapCount }
-import ./terminals
 
 // Makes a puzzle, as SVG, in which several dripping taps have to be untangled from one strip of
 // marks.
@@ -80,8 +80,6 @@ fn command(recipe: Recipe) -> Text {
     + " {limits.longest} --blot {recipe.blot}{length} --meet {recipe.meet.name}{level}"
 }
 
-type SameFile {}
-
 // The sheet with this code was saved or printed, and its key couldn't be written.
 type NoKey { code: Code, cause: io.Error }
 
@@ -142,37 +140,15 @@ fn run(options: Options) {
     return
   }
 
-  replaced = if options.out is some(out) { io.stat(out.path()) } else { none }
-  io.save_or_print(options.out?.path(), add => add(sheets.svg(puzzle, code)))
-
-  // Two names can only be compared once the file exists. The sheet is saved first, so a file that's
-  // named twice never holds the answers.
+  sheet = places.write_sheet(options.out?.path(), sheets.svg(puzzle, code))
   key = options.key else return
-  {
-    if is_sheets_file(key.path(), options.out?.path(), replaced) { fail SameFile {} }
-    write_key(key.path(), keys.svg(puzzle, code, command(recipe)))
-  } catch io.Error(cause) {
+  places.write_key(
+    key.path(),
+    keys.svg(puzzle, code, command(recipe)),
+    sheet,
+  ) catch io.Error(cause) {
     fail NoKey { code, cause }
   }
-}
-
-// save_or_print would print to these names too, but a closed pipe would then end the program before
-// it could report the missing key.
-fn write_key(path: Path, page: Str) {
-  if path.display() is "/dev/stdout" | "/dev/fd/1" {
-    io.write_stdout(page)
-  } else {
-    io.save_or_print(path, add => add(page))
-  }
-}
-
-// Whether the key would go where the sheet was saved or printed, or to the file that the sheet
-// replaced. A name such as /dev/stdout still leads to that one, and a key there would be lost.
-fn is_sheets_file(key: Path, out: Path?, replaced: io.Stat?) -> Bool {
-  file = io.stat(key) else return false
-  sheet: Path = out else "/dev/stdout"
-  [io.stat(sheet), replaced].any(other => other is some(stat) and stat.is_same_file(file))
-    or terminals.are_aliases(key, sheet)
 }
 
 fn report(exit_code: u8, message: Str) -> u8 {
@@ -202,7 +178,7 @@ fn main() -> u8 {
 
   // Once the sheet is out, a failure to write has exit code 3 and gives the code on that sheet.
   claim before report(exit_code, message) {
-    if io.save_or_print returned _ and is_sheets_file never returned true {
+    if io.save_or_print returned _ and places.is_sheets_place never returned true {
       exit_code == 3 and any sheets.svg(_, code) returned _ {
         message.ends_with(
           "; the sheet was made without its key, and --puzzle {code} makes both again"
@@ -235,7 +211,8 @@ fn main() -> u8 {
         )
       }
       NoneWithInterval(missing) => give_up(no_table_message(missing))
-      SameFile(_) => report(2, "--key is the same file as the sheet, so the key wasn't saved")
+      KeyInSheetsPlace(_) =>
+        report(2, "--key is the same file as the sheet, so the key wasn't saved")
       NoKey { code, cause } => {
         report(
           3,
