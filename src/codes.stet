@@ -2,7 +2,7 @@
 // default. Codes are on printed sheets, so neither their spelling nor these defaults may change.
 import ./levels { Wanted }
 import ./puzzles { Length }
-import ./recipes { BlotLength, Meet, Recipe }
+import ./recipes { BadLimits, BlotLength, Meet, Recipe }
 import ./taps { Interval, Limits, TapCount }
 
 part proofs/codes
@@ -84,10 +84,8 @@ fn with_part(code: Code, part: Str) -> Code? {
   }
 }
 
-pub type ShortestAboveLongest {}
-
 pub fn Code.recipe(self) -> Recipe {
-  if @shortest > @longest { fail ShortestAboveLongest {} }
+  if @shortest > @longest { fail BadLimits.shortest_above_longest }
   limits = Limits { count: @taps, shortest: @shortest, longest: @longest }
   Recipe { seed: @seed, limits, blot: @blot, length: @length, meet: @meet, wanted: @wanted }
 }

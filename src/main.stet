@@ -3,16 +3,16 @@
 // Reads the options, makes one puzzle, and prints or saves its sheet and its key, or its steps.
 import cli
 import io
-import system
-import ./codes { Code, ShortestAboveLongest }
+import ./codes { Code }
+import ./failures { NoKey, report }
 import ./guides
 import ./keys
 import ./levels { Wanted }
 import ./places { KeyInSheetsPlace }
 import ./puzzles { Length, Puzzle }
-import ./recipes { BlotLength, Meet, NoPuzzle, Recipe, follows, max_tries }
+import ./recipes { BadLimits, BlotLength, GaveUp, Meet, Recipe, follows }
 import ./sheets
-import ./tables { NoneWithInterval, has_interval }
+import ./tables { has_interval }
 import ./taps { Interval, Limits, TapCount }
 
 // Makes a puzzle, as SVG, in which several dripping taps have to be untangled from one strip of
@@ -79,9 +79,6 @@ fn command(recipe: Recipe) -> Text {
   "drips --seed {recipe.seed} --taps {limits.count} --shortest {limits.shortest} --longest"
     + " {limits.longest} --blot {recipe.blot}{length} --meet {recipe.meet.name}{level}"
 }
-
-// The sheet with this code was saved or printed, and its key couldn't be written.
-type NoKey { code: Code, cause: io.Error }
 
 // Whether this is the code that was given, or else the code of the options, with README.md's
 // defaults. Only --table may change the seed.
@@ -151,24 +148,6 @@ fn run(options: Options) {
   }
 }
 
-fn report(exit_code: u8, message: Str) -> u8 {
-  io.report(exit_code, "drips: {system.unquoted_line(message)}")
-}
-
-// A search that ran out of tries can't tell whether the options or the seed were at fault.
-fn give_up(message: Str) -> u8 { report(1, "{message}; another --seed may find one") }
-
-fn no_table_message(missing: NoneWithInterval) -> Text {
-  (kind, options) = if missing.wanted.level is some(level) {
-    ("{level.name} puzzle", "--table or --level")
-  } else {
-    ("puzzle", "--table")
-  }
-
-  "found no {kind} with an interval of {missing.interval} in {max_tries} tries: change {options},"
-    + " or the other options"
-}
-
 fn main() -> u8 {
   // Exit code 1 is for giving up, and always comes with the advice to try another seed.
   claim if result == 1 { report(1) called }
@@ -196,30 +175,11 @@ fn main() -> u8 {
   options = cli.read<Options>("drips") catch e { return cli.report(e) }
   run(options) catch failure {
     return match failure {
-      ShortestAboveLongest(_) => cli.report(cli.invalid("drips", "--shortest is above --longest"))
-      NoPuzzle(:too_few_intervals(count)) => {
-        report(2, "{count} taps need {count} different intervals from --shortest to --longest")
-      }
-      NoPuzzle(:none_found) => {
-        give_up(
-          "found no puzzle in {max_tries} tries: allow more intervals, or fewer taps, or change --meet"
-        )
-      }
-      NoPuzzle(:none_of_level(level)) => {
-        give_up(
-          "found no {level.name} puzzle in {max_tries} tries: change --level, or the other options"
-        )
-      }
-      NoneWithInterval(missing) => give_up(no_table_message(missing))
-      KeyInSheetsPlace(_) =>
-        report(2, "--key is the same file as the sheet, so the key wasn't saved")
-      NoKey { code, cause } => {
-        report(
-          3,
-          "couldn't write {cause}; the sheet was made without its key, and --puzzle {code} makes both again",
-        )
-      }
-      io.Error(e) => report(3, "couldn't write {e}")
+      GaveUp(search) => failures.give_up(search)
+      BadLimits(problem) => failures.refuse_limits(problem)
+      KeyInSheetsPlace(_) => failures.refuse_key()
+      io.Error(cause) => failures.report_unwritten(cause)
+      NoKey(missing) => failures.report_missing_key(missing)
     }
   }
 

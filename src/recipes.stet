@@ -5,7 +5,7 @@ import ./meetings { all_drip, meetings }
 import ./puzzles { Length, Puzzle, lengthen }
 import ./steps { steps }
 import ./strips { Blot, Cell, is_blotted_by, no_blot }
-import ./taps { Limits, Second, Tap, TapCount }
+import ./taps { Interval, Limits, Second, Tap, TapCount }
 
 pub type BlotLength = Int where 0 <= it <= 30, "has to be from 0 to 30"
 
@@ -27,7 +27,11 @@ pub const max_tries = 2000
 // A seed that the program chooses is below this, so that its code is short.
 pub const seed_count = 1_000_000
 
-pub type NoPuzzle = too_few_intervals(TapCount) | none_found | none_of_level(Level)
+// No seed could make a puzzle within these limits.
+pub type BadLimits = shortest_above_longest | too_few_intervals(TapCount)
+
+// A search ran out of tries. It had to find this level, and a tap with this interval.
+pub data GaveUp { level: Level?, interval: Interval? = none }
 
 // Whether this is the kind of puzzle that the recipe asks for.
 pub spec fn follows(puzzle: Puzzle, recipe: Recipe) -> Bool {
@@ -81,7 +85,7 @@ pub fn Recipe.make(self) -> Puzzle uses nothing {
   }
 
   if @limits.longest - @limits.shortest + 1 < @limits.count {
-    fail NoPuzzle.too_few_intervals(@limits.count)
+    fail BadLimits.too_few_intervals(@limits.count)
   }
 
   var rng = random.new(@seed)
@@ -89,8 +93,7 @@ pub fn Recipe.make(self) -> Puzzle uses nothing {
     if @attempt(edit rng) is some(puzzle) { return puzzle }
   }
 
-  if @wanted.level is some(level) { fail NoPuzzle.none_of_level(level) }
-  fail NoPuzzle.none_found
+  fail GaveUp { level: @wanted.level }
 }
 
 // Makes one try, and returns its puzzle if that's of the kind that was asked for.

@@ -70,14 +70,14 @@ test "limits that allow no puzzle are refused" {
   expect Recipe {
     seed: 1,
     limits: Limits { count: 3, shortest: 4, longest: 5 },
-  }.make() fails :too_few_intervals(3)
+  }.make() fails BadLimits.too_few_intervals(3)
 
   // Intervals of 4 and 5 have no common factor, so they always meet.
   expect Recipe {
     seed: 1,
     limits: Limits { count: 2, shortest: 4, longest: 5 },
     meet: :no,
-  }.make() fails :none_found
+  }.make() fails GaveUp { level: none, interval: none }
 }
 
 test "asking for the level that a seed already gives changes nothing" (

@@ -3,12 +3,9 @@
 // The interval can't be part of the recipe, as the code on the sheet would then give that tap away.
 // So this chooses a seed whose ordinary puzzle has such a tap.
 import random
-import ./levels { Wanted }
 import ./puzzles { Puzzle }
-import ./recipes { NoPuzzle, Recipe, max_tries, seed_count }
+import ./recipes { GaveUp, Recipe, max_tries, seed_count }
 import ./taps { Interval }
-
-pub data NoneWithInterval { interval: Interval, wanted: Wanted }
 
 pub spec fn has_interval(puzzle: Puzzle, interval: Int) -> Bool {
   any tap in puzzle.taps { tap.interval == interval }
@@ -34,16 +31,12 @@ pub fn seed_for(recipe: Recipe, interval: Interval) -> u64 uses nothing {
     if other.is_made_at_once() and gives(other, interval) { return other.seed }
   }
 
-  fail NoneWithInterval { interval, wanted: recipe.wanted }
+  fail GaveUp { level: recipe.wanted.level, interval }
 }
 
 // Whether the recipe makes a puzzle, and that has a tap with this interval.
 fn gives(recipe: Recipe, interval: Interval) -> Bool {
-  puzzle = recipe.make() catch NoPuzzle(reason) {
-    if reason is :too_few_intervals(_) { fail reason }
-    return false
-  }
-
+  puzzle = recipe.make() catch GaveUp(_) { return false }
   puzzle.taps.any(tap => tap.interval == interval)
 }
 

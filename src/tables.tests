@@ -1,6 +1,6 @@
-import ./levels { level_of }
+import ./levels { Wanted, level_of }
 import ./puzzles { Length }
-import ./recipes { BlotLength, Meet }
+import ./recipes { BadLimits, BlotLength, Meet }
 import ./taps { Limits }
 
 const usual = Limits { count: 3, shortest: 3, longest: 10 }
@@ -53,13 +53,10 @@ test "whatever the limits, some seed's first try has each interval" {
 test "limits that allow no such puzzle are refused" {
   // An interval of 3 has no factor in common with 2 or 4, so it meets both.
   limits = Limits { count: 2, shortest: 2, longest: 4 }
-  expect seed_for(Recipe { seed: 1, limits, meet: :no }, 3) fails NoneWithInterval {
-    interval: 3,
-    ..,
-  }
+  expect seed_for(Recipe { seed: 1, limits, meet: :no }, 3) fails GaveUp { interval: some(3), .. }
 
   crowded = Limits { ..limits, count: 4 }
-  expect seed_for(Recipe { seed: 1, limits: crowded }, 3) fails NoPuzzle.too_few_intervals(4)
+  expect seed_for(Recipe { seed: 1, limits: crowded }, 3) fails BadLimits.too_few_intervals(4)
 }
 
 test "with the seed in its code, asking for a puzzle's level keeps it, with or without its interval" (
