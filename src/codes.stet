@@ -1,91 +1,77 @@
-// A puzzle's code, such as 7-T4-MY: its seed, and then a part for each option that isn't at its
-// default. Codes are on printed sheets, so neither their spelling nor these defaults may change.
-import ./levels { Wanted }
-import ./puzzles { Length }
-import ./recipes { BadLimits, BlotLength, Meet, Recipe }
-import ./taps { Interval, Limits, TapCount }
+// The two ways to write a recipe down: as its code, and as the command that's on the key. Both are
+// on printed pages, so their spelling may never change.
+part of recipes
 
-part proofs/codes
+// The puzzle's code, such as 7-T4-MY: its seed, and then a part for each option that isn't at its
+// default.
+pub fn Recipe.code(self) -> Text {
+  claim result.bytes == spelled(self, 7)
 
-pub const default_taps = 3
-pub const default_shortest = 3
-pub const default_longest = 10
-pub const default_blot = 0
-
-pub data Code {
-  seed: u64,
-  taps: TapCount = default_taps,
-  shortest: Interval = default_shortest,
-  longest: Interval = default_longest,
-  blot: BlotLength = default_blot,
-  length: Length? = none,
-  meet: Meet = :either,
-  wanted: Wanted = :any,
+  var text = "{@seed}"
+  if @taps != defaults.taps { text.add("-T{@taps}") }
+  if @shortest != defaults.shortest { text.add("-S{@shortest}") }
+  if @longest != defaults.longest { text.add("-L{@longest}") }
+  if @blot != defaults.blot { text.add("-B{@blot}") }
+  if @length is some(least) { text.add("-N{least}") }
+  if @meet is :yes { text.add("-MY") }
+  if @meet is :no { text.add("-MN") }
+  if @wanted is :easy { text.add("-D1") }
+  if @wanted is :medium { text.add("-D2") }
+  if @wanted is :hard { text.add("-D3") }
+  text
 }
 
-pub Code is Shown {
-  fn text(self) -> Text {
-    claim result.bytes == spelled(self, 7)
-
-    var text = "{@seed}"
-    if @taps != default_taps { text.add("-T{@taps}") }
-    if @shortest != default_shortest { text.add("-S{@shortest}") }
-    if @longest != default_longest { text.add("-L{@longest}") }
-    if @blot != default_blot { text.add("-B{@blot}") }
-    if @length is some(least) { text.add("-N{least}") }
-    if @meet is :yes { text.add("-MY") }
-    if @meet is :no { text.add("-MN") }
-    if @wanted is :easy { text.add("-D1") }
-    if @wanted is :medium { text.add("-D2") }
-    if @wanted is :hard { text.add("-D3") }
-    text
-  }
+// --puzzle reads a recipe from its code.
+pub Recipe is Shown {
+  fn text(self) -> Text { @code() }
 }
 
-// Two codes that differ in their seed or in any option are never written alike.
-pub proof fn are_written_apart(a: Code, b: Code) {
-  claim if a.text() == b.text() { a == b }
+// Two recipes that differ in their seed or in any option never have the same code.
+pub proof fn are_written_apart(a: Recipe, b: Recipe) {
+  claim if a.code() == b.code() { a == b }
 
   if spelled(a, 7) == spelled(b, 7) { same_parts(a, b, 7) }
 }
 
-pub Code is FromText {
+pub Recipe is FromText {
   misfit = "has to be a code as it's printed on a sheet, such as 7 or 7-T4-MY"
 
-  fn read(text: Str) -> Code? {
-    claim if result is some(found) { found.text() == text.upper_ascii() }
+  fn read(text: Str) -> Recipe? {
+    claim if result is some(found) { found.code() == text.upper_ascii() }
 
     capitals = text.upper_ascii()
     parts = capitals.split('-').list()
-    var code = Code { seed: try parts[0].to_u64() }
-    for part in parts[1..] { code = try with_part(code, part) }
+    var recipe = Recipe { seed: try parts[0].to_u64() }
+    for part in parts[1..] { recipe = try with_part(recipe, part) }
 
     // This refuses a part that's out of order, repeated, at its default or padded with zeros.
-    if code.text() == capitals { code } else { none }
+    if recipe.code() == capitals { recipe } else { none }
   }
 }
 
-fn with_part(code: Code, part: Str) -> Code? {
-  if part == "MY" { return Code { ..code, meet: :yes } }
-  if part == "MN" { return Code { ..code, meet: :no } }
-  if part == "D1" { return Code { ..code, wanted: :easy } }
-  if part == "D2" { return Code { ..code, wanted: :medium } }
-  if part == "D3" { return Code { ..code, wanted: :hard } }
+fn with_part(recipe: Recipe, part: Str) -> Recipe? {
+  if part == "MY" { return Recipe { ..recipe, meet: :yes } }
+  if part == "MN" { return Recipe { ..recipe, meet: :no } }
+  if part == "D1" { return Recipe { ..recipe, wanted: :easy } }
+  if part == "D2" { return Recipe { ..recipe, wanted: :medium } }
+  if part == "D3" { return Recipe { ..recipe, wanted: :hard } }
 
   letter = try part.get(0)
   number = try part.bytes[1..].parse_digits(10)
   match letter {
-    'T' => Code { ..code, taps: try TapCount.of(number) }
-    'S' => Code { ..code, shortest: try Interval.of(number) }
-    'L' => Code { ..code, longest: try Interval.of(number) }
-    'B' => Code { ..code, blot: try BlotLength.of(number) }
-    'N' => Code { ..code, length: try Length.of(number) }
+    'T' => Recipe { ..recipe, taps: try TapCount.of(number) }
+    'S' => Recipe { ..recipe, shortest: try Interval.of(number) }
+    'L' => Recipe { ..recipe, longest: try Interval.of(number) }
+    'B' => Recipe { ..recipe, blot: try BlotLength.of(number) }
+    'N' => Recipe { ..recipe, length: try Length.of(number) }
     else => none
   }
 }
 
-pub fn Code.recipe(self) -> Recipe {
-  if @shortest > @longest { fail BadLimits.shortest_above_longest }
-  limits = Limits { count: @taps, shortest: @shortest, longest: @longest }
-  Recipe { seed: @seed, limits, blot: @blot, length: @length, meet: @meet, wanted: @wanted }
+// The command line that makes this recipe's puzzle again.
+pub fn Recipe.command(self) -> Text {
+  length = if @length is some(least) { " --length {least}" } else { "" }
+  level = if @wanted is :any { "" } else { " --level {@wanted.name}" }
+  "drips --seed {@seed} --taps {@taps} --shortest {@shortest} --longest {@longest} --blot {@blot}"
+    + "{length} --meet {@meet.name}{level}"
 }

@@ -1,4 +1,4 @@
-const longest_code = Code {
+const largest = Recipe {
   seed: 18_446_744_073_709_551_615,
   taps: 6,
   shortest: 10,
@@ -10,27 +10,27 @@ const longest_code = Code {
 }
 
 test "a code has a part for each option that isn't at its default" {
-  expect Code { seed: 0 }.text() == "0"
-  expect Code { seed: 7, taps: 4, meet: :no }.text() == "7-T4-MN"
-  expect Code { seed: 7, shortest: 2, blot: 4 }.text() == "7-S2-B4"
-  expect Code { seed: 7, wanted: :easy }.text() == "7-D1"
-  expect Code { seed: 7, meet: :no, wanted: :medium }.text() == "7-MN-D2"
-  expect longest_code.text() == "18446744073709551615-T6-S10-L30-B30-N120-MY-D3"
+  expect Recipe { seed: 0 }.code() == "0"
+  expect Recipe { seed: 7, taps: 4, meet: :no }.code() == "7-T4-MN"
+  expect Recipe { seed: 7, shortest: 2, blot: 4 }.code() == "7-S2-B4"
+  expect Recipe { seed: 7, wanted: :easy }.code() == "7-D1"
+  expect Recipe { seed: 7, meet: :no, wanted: :medium }.code() == "7-MN-D2"
+  expect largest.code() == "18446744073709551615-T6-S10-L30-B30-N120-MY-D3"
 }
 
 test "a length that was given is in the code, even if it's the usual one" {
-  expect Code { seed: 7, length: 20 }.text() == "7-N20"
+  expect Recipe { seed: 7, length: 20 }.code() == "7-N20"
 }
 
-test "a code reads back, in capitals or small letters" (code: Code) {
-  expect Code.read(code.text()) == code
-  expect Code.read(code.text().lower_ascii()) == code
+test "a code reads back, in capitals or small letters" (recipe: Recipe) {
+  expect Recipe.read(recipe.code()) == recipe
+  expect Recipe.read(recipe.code().lower_ascii()) == recipe
 }
 
 test "a code can have the ends of each range, and letters of both sizes" {
-  expect Code.read("18446744073709551615-t6-S10-l30-B30-n120-mY-d3") == longest_code
-  expect Code.read("0-T2-S2-L2-B1-N1-MN")
-    == Code { seed: 0, taps: 2, shortest: 2, longest: 2, blot: 1, length: 1, meet: :no }
+  expect Recipe.read("18446744073709551615-t6-S10-l30-B30-n120-mY-d3") == largest
+  expect Recipe.read("0-T2-S2-L2-B1-N1-MN")
+    == Recipe { seed: 0, taps: 2, shortest: 2, longest: 2, blot: 1, length: 1, meet: :no }
 }
 
 test "a code that isn't written as a sheet has it is refused" {
@@ -78,7 +78,7 @@ test "a code that isn't written as a sheet has it is refused" {
     "7-D1-D2",
   )
 
-  expect Code.read(text) is none
+  expect Recipe.read(text) is none
 }
 
 test "a code with a number that's out of range is refused" {
@@ -98,5 +98,5 @@ test "a code with a number that's out of range is refused" {
     "7-T18446744073709551620",
   )
 
-  expect Code.read(text) is none
+  expect Recipe.read(text) is none
 }

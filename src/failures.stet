@@ -3,11 +3,10 @@
 import cli
 import io
 import system
-import ./codes { Code }
 import ./recipes { BadLimits, GaveUp, max_tries }
 
 // The sheet with this code was saved or printed, and its key couldn't be written.
-pub data NoKey { code: Code, cause: io.Error }
+pub data NoKey { code: Text, cause: io.Error }
 
 pub fn report(exit_code: u8, message: Str) -> u8 {
   io.report(exit_code, "drips: {system.unquoted_line(message)}")

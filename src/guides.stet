@@ -1,13 +1,13 @@
 // A puzzle's level and its steps, in words.
-import ./codes { Code }
 import ./levels { level_of }
 import ./puzzles { Puzzle }
+import ./recipes { Recipe }
 import ./steps { Step, steps }
 import ./working { listed }
 
 // What --steps prints.
-pub fn text(puzzle: Puzzle, code: Code) -> Text uses nothing {
-  "Puzzle {code} is {level_of(puzzle).name}.\n{step_lines(puzzle).join("\n")}\n"
+pub fn text(puzzle: Puzzle, recipe: Recipe) -> Text uses nothing {
+  "Puzzle {recipe.code()} is {level_of(puzzle).name}.\n{step_lines(puzzle).join("\n")}\n"
 }
 
 // The paragraphs of the key's section on how to find the taps.

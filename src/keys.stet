@@ -1,9 +1,9 @@
 // The key: the taps in separate rows, and the working for each of the sheet's questions.
 import ./charts { Drop, Row }
-import ./codes { Code }
 import ./guides
 import ./pages { Page, TextWidth, gray, label, margin, usual_text_width }
 import ./puzzles { Puzzle }
+import ./recipes { Recipe }
 import ./sheets { letter, questions }
 import ./strips { is_own_drop, own_drops, seconds_of }
 import ./taps { drips, has_drop }
@@ -20,16 +20,15 @@ const wider_text_widths = [1013, 1226]
 // A part of the key that's only words.
 type Section { heading: Text, paragraphs: List<Text> }
 
-// `command` is the command line that makes this puzzle again.
-pub fn svg(puzzle: Puzzle, code: Code, command: Str) -> Text uses nothing {
-  fitted(puzzle, sections(puzzle), code, command).svg()
+pub fn svg(puzzle: Puzzle, recipe: Recipe) -> Text uses nothing {
+  fitted(puzzle, sections(puzzle), recipe).svg()
 }
 
-fn fitted(puzzle: Puzzle, words: [Section], code: Code, command: Str) -> Page {
-  var page = lay_out(puzzle, words, code, command, usual_text_width)
+fn fitted(puzzle: Puzzle, words: [Section], recipe: Recipe) -> Page {
+  var page = lay_out(puzzle, words, recipe, usual_text_width)
   for text_width in wider_text_widths {
     if page.percent_size() >= min_percent_size { break }
-    page = lay_out(puzzle, words, code, command, text_width)
+    page = lay_out(puzzle, words, recipe, text_width)
   }
 
   page
@@ -64,14 +63,8 @@ fn sections(puzzle: Puzzle) -> List<Section> {
   found
 }
 
-fn lay_out(
-  puzzle: Puzzle,
-  words: [Section],
-  code: Code,
-  command: Str,
-  text_width: TextWidth,
-) -> Page {
-  var page = Page.new(sheets.title, "Key to puzzle {code}", text_width)
+fn lay_out(puzzle: Puzzle, words: [Section], recipe: Recipe, text_width: TextWidth) -> Page {
+  var page = Page.new(sheets.title, "Key to puzzle {recipe.code()}", text_width)
   page.heading("1. The taps")
   separate_taps(edit page, puzzle)
   for section in words {
@@ -79,7 +72,7 @@ fn lay_out(
     for paragraph in section.paragraphs { page.paragraph(paragraph) }
   }
 
-  page.add(label(margin, page.y + 28, "Made by: {command}", size: 10, color: gray))
+  page.add(label(margin, page.y + 28, "Made by: {recipe.command()}", size: 10, color: gray))
   page.y += 28
   page
 }

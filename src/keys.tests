@@ -32,16 +32,16 @@ test "the key names the last rival, if there was one" {
 }
 
 test "the key numbers its answers as the sheet does, and explains a question that isn't asked" {
-  meets = svg(puzzle(pair, 16, Blot { first: 2, length: 3 }), Code { seed: 1 }, "")
+  meets = svg(puzzle(pair, 16, Blot { first: 2, length: 3 }), Recipe { seed: 1 })
   expect meets.contains("2. Under the blot") and meets.contains("3. When they all drip together")
   expect not meets.contains("They never do")
 
-  apart = svg(puzzle([tap(4, 1), tap(6, 2)], 16, no_blot), Code { seed: 1 }, "")
+  apart = svg(puzzle([tap(4, 1), tap(6, 2)], 16, no_blot), Recipe { seed: 1 })
   expect apart.contains("They never do") and not apart.contains("When they all drip together")
 }
 
 test "the key gives the level and the steps, between the taps' rows and the next answer" {
-  key = svg(puzzle(pair, 16, Blot { first: 2, length: 3 }), Code { seed: 1 }, "")
+  key = svg(puzzle(pair, 16, Blot { first: 2, length: 3 }), Recipe { seed: 1 })
   parts = [
     "only this tap drips",
     ">How to find the taps<",
@@ -82,13 +82,22 @@ fn wordiest() -> List<Section> {
 }
 
 test "the tallest rows with the most words that a key could have are at 60% or more" {
-  code = Code { seed: 7, taps: 6, longest: 30, blot: 30, length: 120, meet: :yes }
-  expect fitted(code.recipe().make(), wordiest(), code, "").percent_size() >= 60
+  recipe = Recipe { seed: 7, taps: 6, longest: 30, blot: 30, length: 120, meet: :yes }
+  expect fitted(recipe.make(), wordiest(), recipe).percent_size() >= 60
 }
 
 test "a real key with every section says no more than the wordiest" {
-  code = Code { seed: 1119, taps: 6, shortest: 2, longest: 30, blot: 30, length: 91, meet: :yes }
-  real = sections(code.recipe().make())
+  recipe = Recipe {
+    seed: 1119,
+    taps: 6,
+    shortest: 2,
+    longest: 30,
+    blot: 30,
+    length: 91,
+    meet: :yes,
+  }
+
+  real = sections(recipe.make())
   most = wordiest()
   expect real.map(section => section.paragraphs.size)
     == most.map(section => section.paragraphs.size)
@@ -99,8 +108,8 @@ test "a real key with every section says no more than the wordiest" {
 
 test "a key is widened only as far as it needs" {
   (text, text_width) = each(("7", 698), ("3-T6-L16-MY", 698), ("7-T6-L30-B30-N120-MY", 1013))
-  code = Code.read(text) else panic("that's no code")
-  made = code.recipe().make()
-  page = fitted(made, sections(made), code, "")
+  recipe = Recipe.read(text) else panic("that's no code")
+  made = recipe.make()
+  page = fitted(made, sections(made), recipe)
   expect page.text_width == text_width and page.percent_size() >= 60
 }

@@ -1,5 +1,5 @@
-import ./codes { Code }
 import ./puzzles { lengthen }
+import ./recipes { Recipe }
 import ./strips { Blot, no_blot }
 import ./taps { Limits, Tap }
 
@@ -28,6 +28,6 @@ test "each tap of an easy puzzle has two drops of its own that can be seen" {
 }
 
 test "a step at a later mark makes a puzzle medium, and a trial makes it hard" {
-  expect level_of(Code { seed: 7, blot: 4, meet: :yes }.recipe().make()) == :medium
-  expect level_of(Code { seed: 201, blot: 4 }.recipe().make()) == :hard
+  expect level_of(Recipe { seed: 7, blot: 4, meet: :yes }.make()) == :medium
+  expect level_of(Recipe { seed: 201, blot: 4 }.make()) == :hard
 }

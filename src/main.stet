@@ -3,7 +3,6 @@
 // Reads the options, makes one puzzle, and prints or saves its sheet and its key, or its steps.
 import cli
 import io
-import ./codes { Code }
 import ./failures { NoKey, report }
 import ./guides
 import ./keys
@@ -13,42 +12,19 @@ import ./puzzles { Puzzle }
 import ./recipes { BadLimits, GaveUp, Recipe, follows }
 import ./sheets
 import ./tables { has_interval }
-import ./taps { Limits }
 
-// The command line that makes this recipe's puzzle again.
-fn command(recipe: Recipe) -> Text {
-  limits = recipe.limits
-  length = if recipe.length is some(least) { " --length {least}" } else { "" }
-  level = if recipe.wanted is :any { "" } else { " --level {recipe.wanted.name}" }
-  "drips --seed {recipe.seed} --taps {limits.count} --shortest {limits.shortest} --longest"
-    + " {limits.longest} --blot {recipe.blot}{length} --meet {recipe.meet.name}{level}"
-}
-
-// Whether this is the code that was given, or else the code of the options, with README.md's
-// defaults. Only --table may change the seed.
-spec fn is_asked_for(code: Code, options: Options) -> Bool {
-  if options.puzzle is some(given) { return code == given }
-  (options.seed is none or options.table is not none or options.seed == code.seed)
-    and code.taps == (options.taps else 3)
-    and code.shortest == (options.shortest else 3)
-    and code.longest == (options.longest else 10)
-    and code.blot == (options.blot else 0)
-    and code.length == options.length
-    and code.meet == (options.meet else :either)
-    and code.wanted == (options.level else :any)
-}
-
-// Whether a puzzle is of the kind that its code says.
-spec fn obeys(puzzle: Puzzle, code: Code) -> Bool {
-  Code { seed, taps, shortest, longest, blot, length, meet, wanted } = code
-  shortest <= longest and follows(puzzle, Recipe {
-    seed,
-    limits: Limits { count: taps, shortest, longest },
-    blot,
-    length,
-    meet,
-    wanted,
-  })
+// Whether this is the recipe of the code that was given, or else that of the options, with
+// README.md's defaults. Only --table may change the seed.
+spec fn is_asked_for(recipe: Recipe, options: Options) -> Bool {
+  if options.puzzle is some(given) { return recipe == given }
+  (options.seed is none or options.table is not none or options.seed == recipe.seed)
+    and recipe.taps == (options.taps else 3)
+    and recipe.shortest == (options.shortest else 3)
+    and recipe.longest == (options.longest else 10)
+    and recipe.blot == (options.blot else 0)
+    and recipe.length == options.length
+    and recipe.meet == (options.meet else :either)
+    and recipe.wanted == (options.level else :any)
 }
 
 spec fn has_table(puzzle: Puzzle, options: Options) -> Bool {
@@ -56,39 +32,39 @@ spec fn has_table(puzzle: Puzzle, options: Options) -> Bool {
 }
 
 fn run(options: Options) {
-  claim before sheets.svg(puzzle, code) { is_asked_for(code, options) and obeys(puzzle, code) }
+  claim before sheets.svg(puzzle, recipe) {
+    is_asked_for(recipe, options) and follows(puzzle, recipe)
+  }
 
   // The puzzle has a tap for the times table that was asked for.
   claim before sheets.svg(puzzle, _) { has_table(puzzle, options) }
   claim before guides.text(puzzle, _) { has_table(puzzle, options) }
 
   // The puzzle is made from the code that's on its sheet, and from nothing else.
-  claim before sheets.svg(puzzle, code) { last Recipe.make(code.recipe()) returned puzzle }
+  claim before sheets.svg(puzzle, recipe) { last Recipe.make(recipe) returned puzzle }
 
   // The key is drawn from the sheet's puzzle, under the same code.
-  claim before keys.svg(puzzle, code, _) { last sheets.svg(puzzle, code) returned _ }
+  claim before keys.svg(puzzle, recipe) { last sheets.svg(puzzle, recipe) returned _ }
 
   // The steps are of the puzzle that their code makes, and no file is saved with them.
-  claim before guides.text(puzzle, code) { is_asked_for(code, options) and obeys(puzzle, code) }
-  claim before guides.text(puzzle, code) { last Recipe.make(code.recipe()) returned puzzle }
+  claim before guides.text(puzzle, recipe) {
+    is_asked_for(recipe, options) and follows(puzzle, recipe)
+  }
+
+  claim before guides.text(puzzle, recipe) { last Recipe.make(recipe) returned puzzle }
   claim if options.steps { io.save_or_print never called }
 
-  code = options.choose_code()
-  recipe = code.recipe()
+  recipe = options.choose_recipe()
   puzzle = recipe.make()
   if options.steps {
-    io.write_stdout(guides.text(puzzle, code))
+    io.write_stdout(guides.text(puzzle, recipe))
     return
   }
 
-  sheet = places.write_sheet(options.out?.path(), sheets.svg(puzzle, code))
+  sheet = places.write_sheet(options.out?.path(), sheets.svg(puzzle, recipe))
   key = options.key else return
-  places.write_key(
-    key.path(),
-    keys.svg(puzzle, code, command(recipe)),
-    sheet,
-  ) catch io.Error(cause) {
-    fail NoKey { code, cause }
+  places.write_key(key.path(), keys.svg(puzzle, recipe), sheet) catch io.Error(cause) {
+    fail NoKey { code: recipe.code(), cause }
   }
 }
 
@@ -102,9 +78,9 @@ fn main() -> u8 {
   // Once the sheet is out, a failure to write has exit code 3 and gives the code on that sheet.
   claim before report(exit_code, message) {
     if io.save_or_print returned _ and places.is_sheets_place never returned true {
-      exit_code == 3 and any sheets.svg(_, code) returned _ {
+      exit_code == 3 and any sheets.svg(_, recipe) returned _ {
         message.ends_with(
-          "; the sheet was made without its key, and --puzzle {code} makes both again"
+          "; the sheet was made without its key, and --puzzle {recipe.code()} makes both again"
         )
       }
     }

@@ -1,9 +1,8 @@
 // The command line, and the puzzle that it asks for.
 import cli
-import ./codes { Code }
 import ./levels { Wanted }
 import ./puzzles { Length }
-import ./recipes { BlotLength, Meet }
+import ./recipes { BlotLength, Meet, Recipe, defaults }
 import ./tables { has_interval }
 import ./taps { Interval, TapCount }
 
@@ -13,7 +12,7 @@ pub data Options {
   out: cli.File?,       // save the puzzle here instead of printing it
   key: cli.File?,       // save the key here
   steps: Bool,          // print the puzzle's level and the steps that solve it, and no sheet
-  puzzle: Code?,        // make the puzzle with this code again, in place of the options below
+  puzzle: Recipe?,      // make the puzzle with this code again, in place of the options below
   seed: u64?,           // the code's first number, which is random if it's left out
   taps: TapCount?,      // how many taps drip (3 by default)
   shortest: Interval?,  // the shortest interval that's allowed, in seconds (3 by default)
@@ -30,7 +29,7 @@ pub data Options {
     "--puzzle can't be given with --seed, --taps, --shortest, --longest, --blot, --length, --meet, --level or --table",
     not steps or (out, key) is (none, none), "--steps can't be given with --out or --key",
     table is not some(interval)
-      or (shortest else codes.default_shortest) <= interval <= (longest else codes.default_longest),
+      or (shortest else defaults.shortest) <= interval <= (longest else defaults.longest),
     "--table has to be from --shortest to --longest"
 
 pub Options is cli.Cli {
@@ -42,24 +41,24 @@ pub Options is cli.Cli {
 }
 
 // Draws a seed if none was given. With --table, this may search for some seconds, and give up.
-pub fn Options.choose_code(self) -> Code {
+pub fn Options.choose_recipe(self) -> Recipe {
   // --table keeps a seed whose puzzle already has that interval, so it changes nothing on a page.
   claim if succeeds and @seed is some(seed) and @table is some(interval) {
-    own = Code { ..result, seed }.recipe()
+    own = Recipe { ..result, seed }
     if (own.make() succeeds) and has_interval(own.make(), interval) { result.seed == seed }
   }
 
-  code = @puzzle else Code {
+  recipe = @puzzle else Recipe {
     seed: @seed else u64(Random.below(recipes.seed_count)),
-    taps: @taps else codes.default_taps,
-    shortest: @shortest else codes.default_shortest,
-    longest: @longest else codes.default_longest,
-    blot: @blot else codes.default_blot,
+    taps: @taps else defaults.taps,
+    shortest: @shortest else defaults.shortest,
+    longest: @longest else defaults.longest,
+    blot: @blot else defaults.blot,
     length: @length,
-    meet: @meet else :either,
-    wanted: @level else :any,
+    meet: @meet else defaults.meet,
+    wanted: @level else defaults.wanted,
   }
 
-  interval = @table else return code
-  Code { ..code, seed: tables.seed_for(code.recipe(), interval) }
+  interval = @table else return recipe
+  Recipe { ..recipe, seed: tables.seed_for(recipe, interval) }
 }

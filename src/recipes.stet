@@ -7,20 +7,30 @@ import ./steps { steps }
 import ./strips { Blot, Cell, is_blotted_by, no_blot }
 import ./taps { Interval, Limits, Second, Tap, TapCount }
 
+part codes, proofs/codes
+
 pub type BlotLength = Int where 0 <= it <= 30, "has to be from 0 to 30"
 
 // Whether the taps have to coincide some day.
 pub type Meet = yes | no | either
 
-// Everything that a puzzle depends on.
+// Everything that a puzzle depends on, which is what its code says. The options needn't go
+// together: 7-S12 is a recipe, and `make` refuses it as it does --shortest 12.
+//
+// A printed code leaves out whatever is at its default, so these defaults may never change.
 pub data Recipe {
   seed: u64,
-  limits: Limits,
+  taps: TapCount = 3,
+  shortest: Interval = 3,
+  longest: Interval = 10,
   blot: BlotLength = 0,
   length: Length? = none,  // the strip's least length
   meet: Meet = :either,
   wanted: Wanted = :any,
 }
+
+// Each option at its default.
+pub const defaults = Recipe { seed: 0 }
 
 pub const max_tries = 2000
 
@@ -35,7 +45,9 @@ pub data GaveUp { level: Level?, interval: Interval? = none }
 
 // Whether this is the kind of puzzle that the recipe asks for.
 pub spec fn follows(puzzle: Puzzle, recipe: Recipe) -> Bool {
-  puzzle.limits == recipe.limits
+  puzzle.limits.count == recipe.taps
+    and puzzle.limits.shortest == recipe.shortest
+    and puzzle.limits.longest == recipe.longest
     and has_length(puzzle, recipe)
     and has_blot(puzzle.strip, recipe.blot)
     and meets_as_asked(puzzle.taps, recipe.meet)
@@ -45,7 +57,7 @@ pub spec fn follows(puzzle: Puzzle, recipe: Recipe) -> Bool {
 
 // The strip is as long as was asked. It's longer only to fit the blot or to rule out a rival.
 spec fn has_length(puzzle: Puzzle, recipe: Recipe) -> Bool {
-  asked = if recipe.length is some(least) { least } else { 2 * recipe.limits.longest + recipe.blot }
+  asked = if recipe.length is some(least) { least } else { 2 * recipe.longest + recipe.blot }
   size = puzzle.strip.size
   size >= asked
     and (size == asked
@@ -84,9 +96,8 @@ pub fn Recipe.make(self) -> Puzzle uses nothing {
     every step in steps(result) { step.kind is not :trial }
   }
 
-  if @limits.longest - @limits.shortest + 1 < @limits.count {
-    fail BadLimits.too_few_intervals(@limits.count)
-  }
+  if @shortest > @longest { fail BadLimits.shortest_above_longest }
+  if @longest - @shortest + 1 < @taps { fail BadLimits.too_few_intervals(@taps) }
 
   var rng = random.new(@seed)
   for _ in 0..max_tries {
@@ -100,11 +111,11 @@ pub fn Recipe.make(self) -> Puzzle uses nothing {
 fn Recipe.attempt(self, edit rng: random.Rng) -> Puzzle? {
   claim if result is some(puzzle) { follows(puzzle, self) }
 
-  taps = draw_taps(edit rng, @limits, @meet)
+  taps = draw_taps(edit rng, @limits(), @meet)
   if @meet is :no and meetings(taps) is not none { return none }
   length = @starting_length()
   blot = draw_blot(edit rng, @blot, length)
-  puzzle = try lengthen(taps, @limits, length, blot)
+  puzzle = try lengthen(taps, @limits(), length, blot)
 
   // The level has no part in drawing or lengthening, so each try is the same whatever is wanted.
   if @wanted is :any or @wanted.level == level_of(puzzle) { puzzle } else { none }
@@ -113,7 +124,7 @@ fn Recipe.attempt(self, edit rng: random.Rng) -> Puzzle? {
 // Returns the intervals that this seed draws first. There have to be enough to draw from.
 pub fn Recipe.first_intervals(self) -> List<Int> {
   var rng = random.new(@seed)
-  draw_intervals(edit rng, @limits)
+  draw_intervals(edit rng, @limits())
 }
 
 // Whether this seed's first try gives its puzzle.
@@ -122,10 +133,15 @@ pub fn Recipe.is_made_at_once(self) -> Bool {
   @attempt(edit rng) is not none
 }
 
+// `make` refuses a recipe whose --shortest is above its --longest, before anything asks for these.
+fn Recipe.limits(self) -> Limits {
+  Limits { count: @taps, shortest: @shortest, longest: @longest }
+}
+
 // By default there's room for two of the longest interval besides the blot. This doesn't depend on
 // the taps, so it gives nothing away. A blot always has a second on each side.
 fn Recipe.starting_length(self) -> Length {
-  max(@length else (2 * @limits.longest + @blot), if @blot > 0 { @blot + 2 } else { 1 })
+  max(@length else (2 * @longest + @blot), if @blot > 0 { @blot + 2 } else { 1 })
 }
 
 // Returns taps with different intervals, the quickest first.

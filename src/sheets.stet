@@ -1,10 +1,10 @@
 // The sheet that the solver gets.
 import markup
 import ./charts { Drop, Row }
-import ./codes { Code }
 import ./meetings { all_drip, next_meeting }
 import ./pages { Page, drop, gray, ink, label, margin, pale_water, usual_text_width, water }
 import ./puzzles { Puzzle }
+import ./recipes { Recipe }
 import ./strips { Cell }
 import ./taps { Limits, Second }
 
@@ -29,12 +29,12 @@ pub fn questions(puzzle: Puzzle) -> List<Question> {
 
 pub fn letter(index: Size) -> Text { "ABCDEF"[index..index + 1] }
 
-pub fn svg(puzzle: Puzzle, code: Code) -> Text uses nothing {
-  draw(code, puzzle.limits, puzzle.strip, questions(puzzle))
+pub fn svg(puzzle: Puzzle, recipe: Recipe) -> Text uses nothing {
+  draw(recipe.code(), puzzle.limits, puzzle.strip, questions(puzzle))
 }
 
 // This isn't given the taps, so it can't give them away.
-fn draw(code: Code, limits: Limits, strip: [Cell], asked: [Question]) -> Text {
+fn draw(code: Str, limits: Limits, strip: [Cell], asked: [Question]) -> Text {
   var page = Page.new(title, "Puzzle {code}")
   page.add(picture(limits.count))
   page.add(label(margin, page.y + 22, "Name ________________________________________", color: gray))

@@ -13,7 +13,7 @@ pub spec fn has_interval(puzzle: Puzzle, interval: Int) -> Bool {
 
 // Returns a seed with which the recipe gives a tap of this interval. That's its own if it will do.
 pub fn seed_for(recipe: Recipe, interval: Interval) -> u64 uses nothing {
-  require recipe.limits.shortest <= interval <= recipe.limits.longest
+  require recipe.shortest <= interval <= recipe.longest
   claim if succeeds {
     has_interval(Recipe { ..recipe, seed: result }.make(), interval)
   }

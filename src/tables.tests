@@ -1,9 +1,6 @@
 import ./levels { Wanted, level_of }
 import ./puzzles { Length }
 import ./recipes { BadLimits, BlotLength, Meet }
-import ./taps { Limits }
-
-const usual = Limits { count: 3, shortest: 3, longest: 10 }
 
 type UsualInterval = Int where 3 <= it <= 10
 
@@ -16,7 +13,7 @@ test "the seed gives the interval, and is kept just if it already did" (
   meet: Meet,
   interval: UsualInterval,
 ) {
-  recipe = Recipe { seed, limits: usual, blot, length, meet }
+  recipe = Recipe { seed, blot, length, meet }
   found = seed_for(recipe, interval)
   expect intervals_of(Recipe { ..recipe, seed: found }).has(interval)
   expect (found == seed) == intervals_of(recipe).has(interval)
@@ -24,24 +21,24 @@ test "the seed gives the interval, and is kept just if it already did" (
 
 test "the usual limits give each interval at each level" {
   interval = each(3..=10)
-  recipe = Recipe { seed: u64(each(0..5)), limits: usual, wanted: each(Wanted.all) }
+  recipe = Recipe { seed: u64(each(0..5)), wanted: each(Wanted.all) }
   expect intervals_of(Recipe { ..recipe, seed: seed_for(recipe, interval) }).has(interval)
 }
 
 test "a class that's given the seeds 1 to 30 gets 30 puzzles" {
   made = List.filled_by(30, at => {
-    seed = seed_for(Recipe { seed: u64(at + 1), limits: usual }, 7)
-    Recipe { seed, limits: usual }.make().taps
+    seed = seed_for(Recipe { seed: u64(at + 1) }, 7)
+    Recipe { seed }.make().taps
   })
 
   expect Set.of(made).size == 30
 }
 
 test "whatever the limits, some seed's first try has each interval" {
-  count = each(2..=6)
-  for shortest in 2..=31 - count {
-    for longest in shortest + count - 1..=30 {
-      recipe = Recipe { seed: 0, limits: Limits { count, shortest, longest } }
+  taps = each(2..=6)
+  for shortest in 2..=31 - taps {
+    for longest in shortest + taps - 1..=30 {
+      recipe = Recipe { seed: 0, taps, shortest, longest }
       var rng = random.new(0)
       for interval in shortest..=longest {
         expect reseeded(edit rng, recipe, interval).first_intervals().has(interval)
@@ -52,11 +49,10 @@ test "whatever the limits, some seed's first try has each interval" {
 
 test "limits that allow no such puzzle are refused" {
   // An interval of 3 has no factor in common with 2 or 4, so it meets both.
-  limits = Limits { count: 2, shortest: 2, longest: 4 }
-  expect seed_for(Recipe { seed: 1, limits, meet: :no }, 3) fails GaveUp { interval: some(3), .. }
+  pair = Recipe { seed: 1, taps: 2, shortest: 2, longest: 4 }
+  expect seed_for(Recipe { ..pair, meet: :no }, 3) fails GaveUp { interval: some(3), .. }
 
-  crowded = Limits { ..limits, count: 4 }
-  expect seed_for(Recipe { seed: 1, limits: crowded }, 3) fails BadLimits.too_few_intervals(4)
+  expect seed_for(Recipe { ..pair, taps: 4 }, 3) fails BadLimits.too_few_intervals(4)
 }
 
 test "with the seed in its code, asking for a puzzle's level keeps it, with or without its interval" (
@@ -66,7 +62,7 @@ test "with the seed in its code, asking for a puzzle's level keeps it, with or w
   meet: Meet,
   interval: UsualInterval,
 ) {
-  asked = Recipe { seed, limits: usual, blot, length, meet }
+  asked = Recipe { seed, blot, length, meet }
   coded = Recipe { ..asked, seed: seed_for(asked, interval) }
   puzzle = coded.make()
 

@@ -1,21 +1,21 @@
-part of codes
+part of recipes
 
 // The letters of a code's parts, in order.
 const letters: [u8; 7] = ['T', 'S', 'L', 'B', 'N', 'M', 'D']
 
 // What follows this letter in a code, which is nothing if the code has no such part.
-spec fn value(code: Code, letter: u8) -> [u8] {
+spec fn value(recipe: Recipe, letter: u8) -> [u8] {
   match letter {
-    'T' if code.taps != 3 => decimal(code.taps)
-    'S' if code.shortest != 3 => decimal(code.shortest)
-    'L' if code.longest != 10 => decimal(code.longest)
-    'B' if code.blot != 0 => decimal(code.blot)
-    'N' => if code.length is some(least) { decimal(least) } else { [] }
-    'M' if code.meet is :yes => ['Y']
-    'M' if code.meet is :no => ['N']
-    'D' if code.wanted is :easy => ['1']
-    'D' if code.wanted is :medium => ['2']
-    'D' if code.wanted is :hard => ['3']
+    'T' if recipe.taps != 3 => decimal(recipe.taps)
+    'S' if recipe.shortest != 3 => decimal(recipe.shortest)
+    'L' if recipe.longest != 10 => decimal(recipe.longest)
+    'B' if recipe.blot != 0 => decimal(recipe.blot)
+    'N' => if recipe.length is some(least) { decimal(least) } else { [] }
+    'M' if recipe.meet is :yes => ['Y']
+    'M' if recipe.meet is :no => ['N']
+    'D' if recipe.wanted is :easy => ['1']
+    'D' if recipe.wanted is :medium => ['2']
+    'D' if recipe.wanted is :hard => ['3']
     else => []
   }
 }
@@ -25,13 +25,13 @@ spec fn part_for(letter: u8, rest: [u8]) -> [u8] {
 }
 
 // A code's seed, and the parts for the first `count` letters.
-spec fn spelled(code: Code, count: Int) -> [u8] {
+spec fn spelled(recipe: Recipe, count: Int) -> [u8] {
   decreases count
   claim every at in max(count, 0)..7 { not result.has(letters[at]) }
 
-  if not 1 <= count <= 7 { return decimal(code.seed) }
+  if not 1 <= count <= 7 { return decimal(recipe.seed) }
   letter = letters[count - 1]
-  spelled(code, count - 1) + part_for(letter, value(code, letter))
+  spelled(recipe, count - 1) + part_for(letter, value(recipe, letter))
 }
 
 // A letter that isn't in the text before its part shows where that part begins.
@@ -41,8 +41,8 @@ proof fn same_last_part(letter: u8, a: [u8], a_rest: [u8], b: [u8], b_rest: [u8]
   claim a == b and a_rest == b_rest
 }
 
-// Codes that are spelled alike agree about their last part, and so on back to their seeds.
-proof fn same_parts(a: Code, b: Code, count: Int) {
+// Recipes that are spelled alike agree about their last part, and so on back to their seeds.
+proof fn same_parts(a: Recipe, b: Recipe, count: Int) {
   require 0 <= count <= 7, spelled(a, count) == spelled(b, count)
   decreases count
   claim a.seed == b.seed
