@@ -15,9 +15,9 @@ pub fn Recipe.code(self) -> Text {
   if @length is some(least) { text.add("-N{least}") }
   if @meet is :yes { text.add("-MY") }
   if @meet is :no { text.add("-MN") }
-  if @wanted is :easy { text.add("-D1") }
-  if @wanted is :medium { text.add("-D2") }
-  if @wanted is :hard { text.add("-D3") }
+  if @level is some(:easy) { text.add("-D1") }
+  if @level is some(:medium) { text.add("-D2") }
+  if @level is some(:hard) { text.add("-D3") }
   text
 }
 
@@ -52,9 +52,9 @@ pub Recipe is FromText {
 fn with_part(recipe: Recipe, part: Str) -> Recipe? {
   if part == "MY" { return Recipe { ..recipe, meet: :yes } }
   if part == "MN" { return Recipe { ..recipe, meet: :no } }
-  if part == "D1" { return Recipe { ..recipe, wanted: :easy } }
-  if part == "D2" { return Recipe { ..recipe, wanted: :medium } }
-  if part == "D3" { return Recipe { ..recipe, wanted: :hard } }
+  if part == "D1" { return Recipe { ..recipe, level: :easy } }
+  if part == "D2" { return Recipe { ..recipe, level: :medium } }
+  if part == "D3" { return Recipe { ..recipe, level: :hard } }
 
   letter = try part.get(0)
   number = try part.bytes[1..].parse_digits(10)
@@ -71,7 +71,7 @@ fn with_part(recipe: Recipe, part: Str) -> Recipe? {
 // The command line that makes this recipe's puzzle again.
 pub fn Recipe.command(self) -> Text {
   length = if @length is some(least) { " --length {least}" } else { "" }
-  level = if @wanted is :any { "" } else { " --level {@wanted.name}" }
+  level = if @level is some(asked) { " --level {asked.name}" } else { "" }
   "drips --seed {@seed} --taps {@taps} --shortest {@shortest} --longest {@longest} --blot {@blot}"
     + "{length} --meet {@meet.name}{level}"
 }

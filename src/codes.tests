@@ -6,15 +6,15 @@ const largest = Recipe {
   blot: 30,
   length: 120,
   meet: :yes,
-  wanted: :hard,
+  level: :hard,
 }
 
 test "a code has a part for each option that isn't at its default" {
   expect Recipe { seed: 0 }.code() == "0"
   expect Recipe { seed: 7, taps: 4, meet: :no }.code() == "7-T4-MN"
   expect Recipe { seed: 7, shortest: 2, blot: 4 }.code() == "7-S2-B4"
-  expect Recipe { seed: 7, wanted: :easy }.code() == "7-D1"
-  expect Recipe { seed: 7, meet: :no, wanted: :medium }.code() == "7-MN-D2"
+  expect Recipe { seed: 7, level: :easy }.code() == "7-D1"
+  expect Recipe { seed: 7, meet: :no, level: :medium }.code() == "7-MN-D2"
   expect largest.code() == "18446744073709551615-T6-S10-L30-B30-N120-MY-D3"
 }
 

@@ -6,14 +6,6 @@ import ./strips { is_own_drop, own_drops }
 
 pub type Level = easy | medium | hard
 
-// The level that's asked for.
-pub table Wanted | level: Level? {
-  easy           | :easy
-  medium         | :medium
-  hard           | :hard
-  any            | none
-}
-
 const max_easy_meeting = 200
 
 pub fn level_of(puzzle: Puzzle) -> Level {

@@ -6,7 +6,8 @@ import io
 import ./failures { NoKey, report }
 import ./guides
 import ./keys
-import ./options { Options }
+import ./levels { Level }
+import ./options { Options, Wanted }
 import ./places { KeyInSheetsPlace }
 import ./puzzles { Puzzle }
 import ./recipes { BadLimits, GaveUp, Recipe, follows }
@@ -24,7 +25,17 @@ spec fn is_asked_for(recipe: Recipe, options: Options) -> Bool {
     and recipe.blot == (options.blot else 0)
     and recipe.length == options.length
     and recipe.meet == (options.meet else :either)
-    and recipe.wanted == (options.level else :any)
+    and is_level_asked_for(recipe.level, options.level else :any)
+}
+
+// This doesn't read Wanted's table, so that a slip there breaks the claims.
+spec fn is_level_asked_for(level: Level?, wanted: Wanted) -> Bool {
+  match wanted {
+    :easy => level is some(:easy)
+    :medium => level is some(:medium)
+    :hard => level is some(:hard)
+    :any => level is none
+  }
 }
 
 spec fn has_table(puzzle: Puzzle, options: Options) -> Bool {

@@ -1,10 +1,18 @@
 // The command line, and the puzzle that it asks for.
 import cli
-import ./levels { Wanted }
+import ./levels { Level }
 import ./puzzles { Length }
 import ./recipes { BlotLength, Meet, Recipe, defaults }
 import ./tables { has_interval }
 import ./taps { Interval, TapCount }
+
+// The words that --level takes. `any` asks for no level, but --puzzle refuses it like the others.
+pub table Wanted | level: Level? {
+  easy           | :easy
+  medium         | :medium
+  hard           | :hard
+  any            | none
+}
 
 // Makes a puzzle, as SVG, in which several dripping taps have to be untangled from one strip of
 // marks.
@@ -56,7 +64,7 @@ pub fn Options.choose_recipe(self) -> Recipe {
     blot: @blot else defaults.blot,
     length: @length,
     meet: @meet else defaults.meet,
-    wanted: @level else defaults.wanted,
+    level: if @level is some(wanted) { wanted.level } else { defaults.level },
   }
 
   interval = @table else return recipe

@@ -1,6 +1,6 @@
 // Draws random taps for a puzzle. This only proposes them, and `lengthen` decides if they'll do.
 import random
-import ./levels { Level, Wanted, level_of }
+import ./levels { Level, level_of }
 import ./meetings { all_drip, meetings }
 import ./puzzles { Length, Puzzle, lengthen }
 import ./steps { steps }
@@ -26,7 +26,7 @@ pub data Recipe {
   blot: BlotLength = 0,
   length: Length? = none,  // the strip's least length
   meet: Meet = :either,
-  wanted: Wanted = :any,
+  level: Level? = none,
 }
 
 // Each option at its default.
@@ -52,7 +52,7 @@ pub spec fn follows(puzzle: Puzzle, recipe: Recipe) -> Bool {
     and has_blot(puzzle.strip, recipe.blot)
     and meets_as_asked(puzzle.taps, recipe.meet)
     and is_quickest_first(puzzle.taps)
-    and (recipe.wanted is :any or level_of(puzzle).name == recipe.wanted.name)
+    and (recipe.level is none or recipe.level == level_of(puzzle))
 }
 
 // The strip is as long as was asked. It's longer only to fit the blot or to rule out a rival.
@@ -92,7 +92,7 @@ pub fn Recipe.make(self) -> Puzzle uses nothing {
   claim if succeeds { follows(result, self) }
 
   // Nobody who asks for an easy or a medium puzzle has to guess.
-  claim if succeeds and @wanted is :easy | :medium {
+  claim if succeeds and @level is some(:easy | :medium) {
     every step in steps(result) { step.kind is not :trial }
   }
 
@@ -104,7 +104,7 @@ pub fn Recipe.make(self) -> Puzzle uses nothing {
     if @attempt(edit rng) is some(puzzle) { return puzzle }
   }
 
-  fail GaveUp { level: @wanted.level }
+  fail GaveUp { level: @level }
 }
 
 // Makes one try, and returns its puzzle if that's of the kind that was asked for.
@@ -118,7 +118,7 @@ fn Recipe.attempt(self, edit rng: random.Rng) -> Puzzle? {
   puzzle = try lengthen(taps, @limits(), length, blot)
 
   // The level has no part in drawing or lengthening, so each try is the same whatever is wanted.
-  if @wanted is :any or @wanted.level == level_of(puzzle) { puzzle } else { none }
+  if @level is none or @level == level_of(puzzle) { puzzle } else { none }
 }
 
 // Returns the intervals that this seed draws first. There have to be enough to draw from.

@@ -26,9 +26,9 @@ test "a seed makes the puzzle that it made in the first version" {
 
 // Codes with a level are printed too, so the rules for steps and levels can't change either.
 test "a level makes the puzzle that it first made" {
-  expect outline(Recipe { seed: 7, wanted: :easy }).0 == [(5, 5), (8, 8), (10, 9)]
-  expect outline(Recipe { seed: 7, wanted: :hard }).0 == [(3, 2), (6, 1), (8, 2)]
-  expect outline(Recipe { seed: 7, blot: 4, meet: :yes, wanted: :hard }).0
+  expect outline(Recipe { seed: 7, level: :easy }).0 == [(5, 5), (8, 8), (10, 9)]
+  expect outline(Recipe { seed: 7, level: :hard }).0 == [(3, 2), (6, 1), (8, 2)]
+  expect outline(Recipe { seed: 7, blot: 4, meet: :yes, level: :hard }).0
     == [(4, 1), (6, 1), (7, 4)]
 }
 
@@ -78,12 +78,11 @@ test "asking for the level that a seed already gives changes nothing" (
 ) {
   recipe = Recipe { seed, blot, length, meet }
   puzzle = recipe.make()
-  wanted = Wanted.from_name(level_of(puzzle).name) else panic("each level can be asked for")
-  again = Recipe { ..recipe, wanted }.make()
+  again = Recipe { ..recipe, level: level_of(puzzle) }.make()
   expect again.taps == puzzle.taps and again.strip == puzzle.strip
 }
 
 test "the usual limits give a puzzle of each level" (seed: u64) {
-  wanted = each(Wanted.easy, :medium, :hard)
-  expect level_of(Recipe { seed, wanted }.make()) == wanted.level
+  level = each(Level.all)
+  expect level_of(Recipe { seed, level }.make()) == level
 }

@@ -31,7 +31,7 @@ pub fn seed_for(recipe: Recipe, interval: Interval) -> u64 uses nothing {
     if other.is_made_at_once() and gives(other, interval) { return other.seed }
   }
 
-  fail GaveUp { level: recipe.wanted.level, interval }
+  fail GaveUp { level: recipe.level, interval }
 }
 
 // Whether the recipe makes a puzzle, and that has a tap with this interval.

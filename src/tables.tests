@@ -1,4 +1,4 @@
-import ./levels { Wanted, level_of }
+import ./levels { Level, level_of }
 import ./puzzles { Length }
 import ./recipes { BadLimits, BlotLength, Meet }
 
@@ -21,7 +21,8 @@ test "the seed gives the interval, and is kept just if it already did" (
 
 test "the usual limits give each interval at each level" {
   interval = each(3..=10)
-  recipe = Recipe { seed: u64(each(0..5)), wanted: each(Wanted.all) }
+  level: Level? = each(none, :easy, :medium, :hard)
+  recipe = Recipe { seed: u64(each(0..5)), level }
   expect intervals_of(Recipe { ..recipe, seed: seed_for(recipe, interval) }).has(interval)
 }
 
@@ -51,7 +52,6 @@ test "limits that allow no such puzzle are refused" {
   // An interval of 3 has no factor in common with 2 or 4, so it meets both.
   pair = Recipe { seed: 1, taps: 2, shortest: 2, longest: 4 }
   expect seed_for(Recipe { ..pair, meet: :no }, 3) fails GaveUp { interval: some(3), .. }
-
   expect seed_for(Recipe { ..pair, taps: 4 }, 3) fails BadLimits.too_few_intervals(4)
 }
 
@@ -66,8 +66,7 @@ test "with the seed in its code, asking for a puzzle's level keeps it, with or w
   coded = Recipe { ..asked, seed: seed_for(asked, interval) }
   puzzle = coded.make()
 
-  wanted = Wanted.from_name(level_of(puzzle).name) else panic("each level can be asked for")
-  leveled = Recipe { ..coded, wanted }
+  leveled = Recipe { ..coded, level: level_of(puzzle) }
   again = leveled.make()
   expect again.taps == puzzle.taps and again.strip == puzzle.strip
   expect seed_for(leveled, interval) == coded.seed

@@ -13,9 +13,9 @@ spec fn value(recipe: Recipe, letter: u8) -> [u8] {
     'N' => if recipe.length is some(least) { decimal(least) } else { [] }
     'M' if recipe.meet is :yes => ['Y']
     'M' if recipe.meet is :no => ['N']
-    'D' if recipe.wanted is :easy => ['1']
-    'D' if recipe.wanted is :medium => ['2']
-    'D' if recipe.wanted is :hard => ['3']
+    'D' if recipe.level is some(:easy) => ['1']
+    'D' if recipe.level is some(:medium) => ['2']
+    'D' if recipe.level is some(:hard) => ['3']
     else => []
   }
 }
