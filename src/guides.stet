@@ -1,9 +1,9 @@
 // A puzzle's level and its steps, in words.
 import ./levels { level_of }
+import ./phrases { listed }
 import ./puzzles { Puzzle }
 import ./recipes { Recipe }
 import ./steps { Step, steps }
-import ./working { listed }
 
 // What --steps prints.
 pub fn text(puzzle: Puzzle, recipe: Recipe) -> Text uses nothing {

@@ -2,12 +2,13 @@
 import ./charts { Drop, Row }
 import ./guides
 import ./pages { Page, TextWidth, gray, label, margin, usual_text_width }
+import ./phrases { letter, listed }
 import ./puzzles { Puzzle }
 import ./recipes { Recipe }
-import ./sheets { letter, questions }
+import ./sheets { questions }
 import ./strips { is_own_drop, own_drops, seconds_of }
 import ./taps { drips, has_drop }
-import ./working { listed }
+import ./working
 
 const colors = ["#c2410c", "#15803d", "#7e22ce", "#be185d", "#0e7490", "#854d0e"]
 

@@ -3,6 +3,7 @@ import markup
 import ./charts { Drop, Row }
 import ./meetings { all_drip, next_meeting }
 import ./pages { Page, drop, gray, ink, label, margin, pale_water, usual_text_width, water }
+import ./phrases { letter }
 import ./puzzles { Puzzle }
 import ./recipes { Recipe }
 import ./strips { Cell }
@@ -26,8 +27,6 @@ pub fn questions(puzzle: Puzzle) -> List<Question> {
   if next_meeting(puzzle.taps, puzzle.strip.size) is not none { asked.push(:meeting) }
   asked
 }
-
-pub fn letter(index: Size) -> Text { "ABCDEF"[index..index + 1] }
 
 pub fn svg(puzzle: Puzzle, recipe: Recipe) -> Text uses nothing {
   draw(recipe.code(), puzzle.limits, puzzle.strip, questions(puzzle))

@@ -3,14 +3,14 @@ import ./clashes { Clash, find_clash }
 import ./meetings {
   are_meetings, is_lowest_common_multiple, is_next_meeting, meetings, next_meeting, overlap,
 }
-import ./sheets { letter }
+import ./phrases { letter, listed }
 import ./taps { Tap }
 
 // Returns a paragraph for each tap that's brought in, and then the answer. The taps have to meet.
 pub fn meeting(taps: [Tap], strip_length: Size) -> List<Text> {
   var paragraphs = List<Text>()
   for count in 1..taps.size {
-    Step { before, added, after } = step(taps, count)
+    Joining { before, added, after } = join_next(taps, count)
     who = if count == 1 {
       "A drips"
     } else {
@@ -31,10 +31,10 @@ pub fn meeting(taps: [Tap], strip_length: Size) -> List<Text> {
 }
 
 // When some of the taps meet, before and after one more is added to them.
-type Step { before: Tap, added: Tap, after: Tap }
+type Joining { before: Tap, added: Tap, after: Tap }
 
 // Adds the next tap to the first `count` of them.
-fn step(taps: [Tap], count: Size) -> Step {
+fn join_next(taps: [Tap], count: Size) -> Joining {
   claim result.added == taps[count]
   claim are_meetings(result.before, taps[..count]) and are_meetings(result.after, taps[..count + 1])
   claim is_lowest_common_multiple(
@@ -43,7 +43,7 @@ fn step(taps: [Tap], count: Size) -> Step {
 
   before = meetings(taps[..count]) else never_meet()
   after = overlap(before, taps[count]) else never_meet()
-  Step { before, added: taps[count], after }
+  Joining { before, added: taps[count], after }
 }
 
 // The next meeting, as a sum from the first one.
@@ -87,10 +87,4 @@ pub fn no_meeting(taps: [Tap]) -> Text {
     + " {a.interval} and {b.interval}, are both multiples of {factor}. Divide a drop's second by"
     + " {factor}, and {letter(a.index)} always leaves a remainder of {a.remainder}, while"
     + " {letter(b.index)} always leaves {b.remainder}."
-}
-
-// Joins the items as in "a, b and c".
-pub fn listed(items: [Text]) -> Text {
-  if items.size <= 1 { return items.join("") }
-  "{items[..items.size - 1].join(", ")} and {items[items.size - 1]}"
 }

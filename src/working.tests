@@ -9,9 +9,9 @@ test "the working brings in one tap at a time" {
 }
 
 test "a first meeting that's after the strip needs no sum, and a long list is cut short" {
-  steps = meeting([tap(10, 10), tap(11, 11)], 30)
-  expect steps[0].starts_with("A drips at 10, 20, 30, …, 110 and so on.")
-  expect steps[1] == "The strip ends at 30, so they next all drip together in second 110."
+  paragraphs = meeting([tap(10, 10), tap(11, 11)], 30)
+  expect paragraphs[0].starts_with("A drips at 10, 20, 30, …, 110 and so on.")
+  expect paragraphs[1] == "The strip ends at 30, so they next all drip together in second 110."
 }
 
 test "taps that never meet are told apart by a remainder" {
