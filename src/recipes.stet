@@ -1,4 +1,10 @@
-// Draws random taps for a puzzle. This only proposes them, and `lengthen` decides if they'll do.
+// Makes a puzzle from a recipe. Each try draws random taps and a blot. `lengthen` rejects taps that
+// no strip singles out, and `attempt` rejects those that don't have the --meet or the --level that
+// was asked for.
+//
+// A try draws its intervals, then its first drops, and then its blot, and the next try goes on with
+// the same random numbers. Every printed code depends on that. Adding, skipping or reordering a
+// draw would give old codes other puzzles.
 import random
 import ./levels { Level, level_of }
 import ./meetings { all_drip, meetings }
@@ -112,6 +118,8 @@ fn Recipe.attempt(self, edit rng: random.Rng) -> Puzzle? {
   claim if result is some(puzzle) { follows(puzzle, self) }
 
   taps = draw_taps(edit rng, @limits(), @meet)
+
+  // Taps that are rejected here draw no blot, so this check can't be moved further down.
   if @meet is :no and meetings(taps) is not none { return none }
   length = @starting_length()
   blot = draw_blot(edit rng, @blot, length)
@@ -121,7 +129,8 @@ fn Recipe.attempt(self, edit rng: random.Rng) -> Puzzle? {
   if @level is none or @level == level_of(puzzle) { puzzle } else { none }
 }
 
-// Returns the intervals that this seed draws first. There have to be enough to draw from.
+// Returns the intervals of this seed's first try, without making that try. This only works because
+// a try draws its intervals before anything else. There have to be enough to draw from.
 pub fn Recipe.first_intervals(self) -> List<Int> {
   var rng = random.new(@seed)
   draw_intervals(edit rng, @limits())

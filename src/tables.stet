@@ -40,7 +40,8 @@ fn gives(recipe: Recipe, interval: Interval) -> Bool {
   puzzle.taps.any(tap => tap.interval == interval)
 }
 
-// Draws seeds until one's first try has this interval, as at least 2 in 29 do.
+// Draws seeds until one's first try has this interval. That needs no limit: a try draws at least 2
+// of the at most 29 intervals from 2 to 30, so on average at least 2 seeds in 29 will do.
 fn reseeded(edit rng: random.Rng, recipe: Recipe, interval: Interval) -> Recipe {
   loop {
     other = Recipe { ..recipe, seed: u64(rng.below(seed_count)) }
