@@ -1,8 +1,7 @@
 // Draws a strip of seconds, with a row under it for each tap. A long strip wraps like text.
 import markup
-import ./pages {
-  Page, drop, gray, ink, label, line_color, margin, pale_water, usual_text_width, water,
-}
+import ./layouts { Layout }
+import ./pages { Page, drop, gray, ink, label, line_color, margin, pale_water, water }
 import ./strips { Cell }
 
 // What a tap's row shows in one second.
@@ -15,8 +14,6 @@ const max_cell_width = 40
 const names_width = 68
 const numbers_height = 22
 const bucket_height = 34
-const usual_row_height = 24
-const tight_row_height = 20  // for a page that's been widened because it was too tall
 const gap = 8
 
 // The part of the strip that's on one line: `count` cells from the index `start`.
@@ -27,21 +24,24 @@ fn Line.left(self, at: Int) -> Int { margin + names_width + (at - @start) * @cel
 fn Line.middle(self, at: Int) -> Int { @left(at) + @cell_width / 2 }
 
 // The lines are about equally long, and break at a multiple of 5, which is easier to count from.
-fn lines_for(length: Size, text_width: Int) -> List<Line> {
-  max_columns = (text_width - names_width) / min_cell_width / 5 * 5
+fn lines_for(length: Size, layout: Layout) -> List<Line> {
+  room = layout.text_width - names_width
+  max_columns = room / min_cell_width / 5 * 5
   line_count = length.ceil_div(max_columns)
   columns = if line_count == 1 { length } else { length.ceil_div(line_count).round_up(5) }
-  cell_width = min((text_width - names_width) / columns, max_cell_width)
-  row_height = if text_width > usual_text_width { tight_row_height } else { usual_row_height }
-  List.filled_by(line_count, i => {
-    Line { start: i * columns, count: min(columns, length - i * columns), cell_width, row_height }
+  cell_width = min(room / columns, max_cell_width)
+  List.filled_by(line_count, i => Line {
+    start: i * columns,
+    count: min(columns, length - i * columns),
+    cell_width,
+    row_height: layout.row_height,
   })
 }
 
 pub fn draw(edit page: Page, strip: [Cell], rows: [Row]) {
   require not strip.is_empty()
 
-  for line in lines_for(strip.size, page.text_width) {
+  for line in lines_for(strip.size, page.layout) {
     page.add(numbers(line, page.y))
     page.y += numbers_height
     page.add(bucket_row(strip, line, page.y))
@@ -119,12 +119,12 @@ fn box(line: Line, at: Int, top: Int, height: Int, fill: Str, outline: Str) -> H
 
 test "the lines hold each second once, and stay inside the margins" {
   length = each(1..=120)
-  text_width = each(usual_text_width, 1013, 1226)
+  layout = each(Layout.all)
   var next = 0
-  for line in lines_for(length, text_width) {
+  for line in lines_for(length, layout) {
     expect line.start == next and line.count > 0 and line.cell_width >= 21
     next += line.count
-    expect line.left(next) <= margin + text_width
+    expect line.left(next) <= margin + layout.text_width
   }
 
   expect next == length

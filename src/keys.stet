@@ -1,7 +1,8 @@
 // The key: the taps in separate rows, and the working for each of the sheet's questions.
 import ./charts { Drop, Row }
 import ./guides
-import ./pages { Page, TextWidth, gray, label, margin, usual_text_width }
+import ./layouts { Layout, min_percent_size }
+import ./pages { Page, gray, label, margin }
 import ./phrases { letter, listed }
 import ./puzzles { Puzzle }
 import ./recipes { Recipe }
@@ -12,12 +13,6 @@ import ./working
 
 const colors = ["#c2410c", "#15803d", "#7e22ce", "#be185d", "#0e7490", "#854d0e"]
 
-const min_percent_size = 60
-
-// A key that would be shrunk below that is laid out at the first of these widths that's enough.
-// One holds 45 seconds on a line, and the other is the widest that prints at that size.
-const wider_text_widths = [1013, 1226]
-
 // A part of the key that's only words.
 type Section { heading: Text, paragraphs: List<Text> }
 
@@ -26,10 +21,10 @@ pub fn svg(puzzle: Puzzle, recipe: Recipe) -> Text uses nothing {
 }
 
 fn fitted(puzzle: Puzzle, words: [Section], recipe: Recipe) -> Page {
-  var page = lay_out(puzzle, words, recipe, usual_text_width)
-  for text_width in wider_text_widths {
+  var page = lay_out(puzzle, words, recipe, :usual)
+  for layout in Layout.all[1..] {
     if page.percent_size() >= min_percent_size { break }
-    page = lay_out(puzzle, words, recipe, text_width)
+    page = lay_out(puzzle, words, recipe, layout)
   }
 
   page
@@ -64,8 +59,8 @@ fn sections(puzzle: Puzzle) -> List<Section> {
   found
 }
 
-fn lay_out(puzzle: Puzzle, words: [Section], recipe: Recipe, text_width: TextWidth) -> Page {
-  var page = Page.new(sheets.title, "Key to puzzle {recipe.code()}", text_width)
+fn lay_out(puzzle: Puzzle, words: [Section], recipe: Recipe, layout: Layout) -> Page {
+  var page = Page.new(sheets.title, "Key to puzzle {recipe.code()}", layout)
   page.heading("1. The taps")
   separate_taps(edit page, puzzle)
   for section in words {

@@ -111,5 +111,5 @@ test "a key is widened only as far as it needs" {
   recipe = Recipe.read(text) else panic("that's no code")
   made = recipe.make()
   page = fitted(made, sections(made), recipe)
-  expect page.text_width == text_width and page.percent_size() >= 60
+  expect page.layout.text_width == text_width and page.percent_size() >= 60
 }

@@ -1,8 +1,8 @@
 // An SVG page that's filled from the top down. Units are pixels, at 96 to the inch.
 import markup
+import ./layouts { Layout, TextWidth, usual_text_width }
 
 pub const margin = 48
-pub const usual_text_width = 698
 
 pub const ink = "#1d2b3a"
 pub const gray = "#5f6f80"
@@ -17,21 +17,15 @@ const height = 1123
 // This has a browser fit the page to one side of its paper, whatever size that is.
 const print_style: Html = "<style>@media print \{ svg:root \{ width: 100%; height: 100% } }</style>"
 
-// An SVG can't wrap text. This many characters fit on a usual line, even in a wide font.
-const usual_line_chars = 88
-
-// The room between the margins. A page that has more than the usual is shrunk to fit.
-pub type TextWidth = Int where it >= usual_text_width
-
 pub type Page {
   title: Text,
-  pub readonly text_width: TextWidth,
+  pub readonly layout: Layout,
   shapes: List<Html> = [],
   pub y: Int = margin,  // the top of the space that's still free
 }
 
-pub fn Page.new(title: Str, subtitle: Str, text_width: TextWidth = usual_text_width) -> Page {
-  var page = Page { title: "{title}: {subtitle}", text_width }
+pub fn Page.new(title: Str, subtitle: Str, layout: Layout = :usual) -> Page {
+  var page = Page { title: "{title}: {subtitle}", layout }
   page.add(label(margin, margin + 26, title, size: 27, is_bold: true))
   page.add(label(margin, margin + 52, subtitle, size: 15, color: gray))
   page.y += 68
@@ -47,7 +41,7 @@ pub fn Page.heading(edit self, text: Str) {
 
 pub fn Page.paragraph(edit self, text: Str) {
   var lines = List<Html>()
-  for line in wrapped(text, usual_line_chars * @text_width / usual_text_width) {
+  for line in wrapped(text, @layout.line_chars) {
     lines.push(label(margin, @y + 15, line))
     @y += 20
   }
@@ -114,10 +108,10 @@ fn view_for(text_width: TextWidth, bottom: Int) -> View {
 }
 
 // How large the page prints, as a percentage of its usual size, rounded down.
-pub fn Page.percent_size(self) -> Int { 100 * height / view_for(@text_width, @y).height }
+pub fn Page.percent_size(self) -> Int { 100 * height / view_for(@layout.text_width, @y).height }
 
 pub fn Page.svg(self) -> Text {
-  view = view_for(@text_width, @y)
+  view = view_for(@layout.text_width, @y)
   lines = @shapes.map(shape => on_own_line(shape))
   document: Html = """
     <svg xmlns='http://www.w3.org/2000/svg' width='{width}' height='{height}' viewBox='{view.left} 0 {view.width} {view.height}' font-family='Helvetica, Arial, sans-serif'>
@@ -133,9 +127,9 @@ pub fn Page.svg(self) -> Text {
 fn on_own_line(shape: Html) -> Html { "{shape}\n" }
 
 test "a paragraph wraps between words" {
-  full = "x".repeat(usual_line_chars - 2) + " y"
-  expect wrapped(full, usual_line_chars) == [full]
-  expect wrapped("{full} z", usual_line_chars) == [full, "z"]
+  full = "x".repeat(Layout.usual.line_chars - 2) + " y"
+  expect wrapped(full, Layout.usual.line_chars) == [full]
+  expect wrapped("{full} z", Layout.usual.line_chars) == [full, "z"]
 }
 
 test "a page is shrunk only when it's full, and stays A4" {
@@ -152,14 +146,14 @@ test "a page is shrunk only when it's full, and stays A4" {
 }
 
 test "a wide page is shrunk to fit both ways, and is centered" {
-  (text_width, bottom, view, percent) = each(
-    (1013, 116, "0 0 1109 1569", 71),
-    (1013, 1823, "-106 0 1322 1871", 60),
-    (1013, 1824, "-107 0 1323 1872", 59),
-    (1226, 116, "0 0 1322 1870", 60),
+  (layout, bottom, view, percent) = each(
+    (Layout.wide, 116, "0 0 1109 1569", 71),
+    (Layout.wide, 1823, "-106 0 1322 1871", 60),
+    (Layout.wide, 1824, "-107 0 1323 1872", 59),
+    (Layout.widest, 116, "0 0 1322 1870", 60),
   )
 
-  var page = Page.new("Title", "Subtitle", text_width)
+  var page = Page.new("Title", "Subtitle", layout)
   page.y = bottom
   expect page.svg().contains("width='794' height='1123' viewBox='{view}'")
   expect page.percent_size() == percent

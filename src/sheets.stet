@@ -1,8 +1,9 @@
 // The sheet that the solver gets.
 import markup
 import ./charts { Drop, Row }
+import ./layouts { usual_text_width }
 import ./meetings { all_drip, next_meeting }
-import ./pages { Page, drop, gray, ink, label, margin, pale_water, usual_text_width, water }
+import ./pages { Page, drop, gray, ink, label, margin, pale_water, water }
 import ./phrases { letter }
 import ./puzzles { Puzzle }
 import ./recipes { Recipe }
