@@ -1,8 +1,7 @@
+import ./helpers { tap }
 import ./puzzles { lengthen }
 import ./strips { Blot, no_blot }
 import ./taps { Limits, Tap }
-
-fn tap(interval: Int, first: Int) -> Tap { Tap { interval, first } }
 
 fn puzzle(taps: [Tap], length: Int, blot: Blot) -> Puzzle {
   lengthen(taps, Limits { count: 2, shortest: 2, longest: 6 }, length, blot) else panic("no puzzle")

@@ -1,4 +1,4 @@
-fn tap(interval: Int, first: Int) -> Tap { Tap { interval, first } }
+import ./helpers { tap }
 
 test "taps meet again at the lowest common multiple, and not the product" {
   expect meetings([tap(4, 3), tap(6, 1)]) == tap(12, 7)

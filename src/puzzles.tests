@@ -1,6 +1,5 @@
+import ./helpers { tap }
 import ./strips { no_blot }
-
-fn tap(interval: Int, first: Int) -> Tap { Tap { interval, first } }
 
 const limits = Limits { count: 2, shortest: 2, longest: 6 }
 

@@ -1,6 +1,5 @@
+import ./helpers { tap }
 import ./recipes { BlotLength, Meet, Recipe }
-
-fn tap(interval: Int, first: Int) -> Tap { Tap { interval, first } }
 
 fn outline(recipe: Recipe) -> List<(Kind, Int, List<Int>, Tap)> {
   steps(recipe.make()).map(step => {

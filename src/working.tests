@@ -1,4 +1,4 @@
-fn tap(interval: Int, first: Int) -> Tap { Tap { interval, first } }
+import ./helpers { tap }
 
 test "the working brings in one tap at a time" {
   expect meeting([tap(3, 2), tap(5, 3), tap(7, 2)], 23) == [
