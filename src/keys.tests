@@ -1,46 +1,19 @@
-import ./helpers { tap }
-import ./puzzles { lengthen }
+import ./guides
+import ./helpers { pair, tap, two_tap_puzzle }
+import ./phrases { listed }
 import ./strips { Blot, no_blot }
-import ./taps { Limits, Tap }
-
-fn puzzle(taps: [Tap], length: Int, blot: Blot) -> Puzzle {
-  lengthen(taps, Limits { count: 2, shortest: 2, longest: 6 }, length, blot) else panic("no puzzle")
-}
-
-const pair = [tap(3, 1), tap(5, 5)]
-
-test "a row tells a tap's own drops from those that are shared or hidden" {
-  drops = row(puzzle(pair, 16, Blot { first: 3, length: 3 }), 1).drops
-  expect (drops[4], drops[9], drops[14]) == (Drop.hidden, Drop.shared, Drop.own)
-  expect drops.count(kind => kind is :dry) == 13
-}
-
-test "the key says what's under the blot" {
-  expect under_the_blot(puzzle(pair, 16, Blot { first: 2, length: 2 }))
-    == "No drop fell under the blot."
-  expect under_the_blot(puzzle(pair, 16, Blot { first: 2, length: 3 }))
-    == "The blot hides a mark in second 4."
-  expect under_the_blot(puzzle(pair, 16, Blot { first: 2, length: 6 }))
-    == "The blot hides marks in seconds 4, 5 and 7."
-}
-
-test "the key names the last rival, if there was one" {
-  expect last_rival(puzzle(pair, 16, no_blot)) is none
-  expect last_rival(puzzle(pair, 8, no_blot))
-    == "Without its last second, the strip would have another explanation: every 3 from 1 and every 6 from 5. That would put a mark in second 11, which is empty."
-}
 
 test "the key numbers its answers as the sheet does, and explains a question that isn't asked" {
-  meets = svg(puzzle(pair, 16, Blot { first: 2, length: 3 }), Recipe { seed: 1 })
+  meets = svg(two_tap_puzzle(pair, 16, Blot { first: 2, length: 3 }), Recipe { seed: 1 })
   expect meets.contains("2. Under the blot") and meets.contains("3. When they all drip together")
   expect not meets.contains("They never do")
 
-  apart = svg(puzzle([tap(4, 1), tap(6, 2)], 16, no_blot), Recipe { seed: 1 })
+  apart = svg(two_tap_puzzle([tap(4, 1), tap(6, 2)], 16, no_blot), Recipe { seed: 1 })
   expect apart.contains("They never do") and not apart.contains("When they all drip together")
 }
 
 test "the key gives the level and the steps, between the taps' rows and the next answer" {
-  key = svg(puzzle(pair, 16, Blot { first: 2, length: 3 }), Recipe { seed: 1 })
+  key = svg(two_tap_puzzle(pair, 16, Blot { first: 2, length: 3 }), Recipe { seed: 1 })
   parts = [
     "only this tap drips",
     ">How to find the taps<",
@@ -69,7 +42,7 @@ fn wordiest() -> List<Section> {
   rival = "Without its last second, the strip would have another explanation, with fewer taps:"
     + " {listed(List.filled(6, "every 30 from 30"))}. That would put a mark in second 120, which is empty."
 
-  terms = guides.paragraphs(puzzle(pair, 16, no_blot))[1]
+  terms = guides.paragraphs(two_tap_puzzle(pair, 16, no_blot))[1]
   parts: List<List<Text>> = [
     ["This puzzle is medium.", terms] + List.filled(6, step),
     [blot],
@@ -82,7 +55,8 @@ fn wordiest() -> List<Section> {
 
 test "the tallest rows with the most words that a key could have are at 60% or more" {
   recipe = Recipe { seed: 7, taps: 6, longest: 30, blot: 30, length: 120, meet: :yes }
-  expect fitted(recipe.make(), wordiest(), recipe).percent_size() >= 60
+  key = Key { ..Key.new(recipe.make(), recipe), sections: wordiest() }
+  expect key.fitted().percent_size() >= 60
 }
 
 test "a real key with every section says no more than the wordiest" {
@@ -96,7 +70,7 @@ test "a real key with every section says no more than the wordiest" {
     meet: :yes,
   }
 
-  real = sections(recipe.make())
+  real = explanations.sections(recipe.make())
   most = wordiest()
   expect real.map(section => section.paragraphs.size)
     == most.map(section => section.paragraphs.size)
@@ -108,7 +82,6 @@ test "a real key with every section says no more than the wordiest" {
 test "a key is widened only as far as it needs" {
   (text, text_width) = each(("7", 698), ("3-T6-L16-MY", 698), ("7-T6-L30-B30-N120-MY", 1013))
   recipe = Recipe.read(text) else panic("that's no code")
-  made = recipe.make()
-  page = fitted(made, sections(made), recipe)
+  page = Key.new(recipe.make(), recipe).fitted()
   expect page.layout.text_width == text_width and page.percent_size() >= 60
 }
