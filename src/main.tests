@@ -1,20 +1,33 @@
-// These tests run the real main on a simulated machine.
-import server/scenarios { CommandResult, main_host, read_file, run_command, write_file }
+// These tests run the real main on a simulated machine. They're about runs that make a puzzle, and
+// src/failures.tests uses the same helpers for searches that give up and pages that can't be
+// written.
+import server/scenarios { CommandResult, read_file, run_command }
 
-fn with_tool(scene: fn()) { scenarios.run(main, autostart: false, scene) }
+pub fn with_tool(scene: fn()) { scenarios.run(main, autostart: false, scene) }
 
-fn refusal(exit_code: u8, message: Str) -> CommandResult {
+pub fn refusal(exit_code: u8, message: Str) -> CommandResult {
   CommandResult { exit_code, stderr: "drips: {message}\n" }
 }
 
-fn giving_up(message: Str) -> CommandResult { refusal(1, "{message}; another --seed may find one") }
+// The options for each kind of output.
+pub const outputs = ["", "--steps", "-o sheet.svg", "-k key.svg", "-o sheet.svg -k key.svg"]
 
-fn without_key(problem: Str, code: Str) -> CommandResult {
-  refusal(
-    3,
-    "couldn't write {problem}; the sheet was made without its key, and --puzzle {code} makes both again",
-  )
+// Runs a command, and checks that it saves neither sheet.svg nor key.svg.
+pub fn run_saving_nothing(options: Str) -> CommandResult {
+  result = run_command(options)
+  expect read_file("sheet.svg") is none and read_file("key.svg") is none
+  result
 }
+
+pub fn saved(path: Str) -> Text { read_file(path) else panic("the page wasn't saved") }
+
+// Returns the rest of the line of text that begins with these words.
+fn rest_of_line(page: Str, words: Str) -> Text {
+  rest = page.cut_text(">{words}").1 else panic("the page has no such line")
+  rest.cut('<').0
+}
+
+pub fn code_on(sheet: Str) -> Text { rest_of_line(sheet, "Puzzle ") }
 
 test "it saves the same sheet that it prints" with scenarios {
   with_tool(() => {
@@ -58,34 +71,11 @@ test "an option that's out of range is refused by name" with scenarios {
   })
 }
 
-test "when there's no puzzle, it says why and saves nothing" with scenarios {
+test "too few intervals are refused, and nothing is saved" with scenarios {
   with_tool(() => {
     expect run_command("--longest 4 -o sheet.svg")
       == refusal(2, "3 taps need 3 different intervals from --shortest to --longest")
-    expect run_command("--longest 5 --meet no -o sheet.svg") == giving_up(
-      "found no puzzle in 2000 tries: allow more intervals, or fewer taps, or change --meet"
-    )
     expect read_file("sheet.svg") is none
-  })
-}
-
-test "a file that can't be saved is reported" with scenarios {
-  with_tool(() => {
-    expect run_command("-o missing/sheet.svg")
-      == refusal(3, "couldn't write \"missing/sheet.svg\": no such file or folder")
-  })
-}
-
-test "the sheet stays if the key can't be saved, and no key is saved without its sheet"
-    with scenarios {
-  with_tool(() => {
-    expect run_command("--seed 7 -o sheet.svg -k missing/key.svg")
-      == without_key("\"missing/key.svg\": no such file or folder", "7")
-    expect read_file("sheet.svg") == run_command("--seed 7").stdout
-
-    expect run_command("-o missing/sheet.svg -k key.svg")
-      == refusal(3, "couldn't write \"missing/sheet.svg\": no such file or folder")
-    expect read_file("key.svg") is none
   })
 }
 
@@ -123,14 +113,6 @@ test "the key never takes the sheet's place" with scenarios {
     expect read_file("a.svg") == run_command("--seed 7").stdout
   })
 }
-
-// Returns the rest of the line of text that begins with these words.
-fn rest_of_line(page: Str, words: Str) -> Text {
-  rest = page.cut_text(">{words}").1 else panic("the page has no such line")
-  rest.cut('<').0
-}
-
-fn saved(path: Str) -> Text { read_file(path) else panic("the page wasn't saved") }
 
 test "two puzzles from one seed have different names" with scenarios {
   with_tool(() => {
@@ -192,23 +174,6 @@ test "a wrong code, or one with other options, is refused and nothing is saved" 
     result = run_command("--puzzle {rest} {files}")
     expect result.exit_code == 2 and result.stdout == "" and result.stderr.contains("--puzzle")
     expect read_file("sheet.svg") is none and read_file("key.svg") is none
-  })
-}
-
-test "a code that gives no puzzle fails as its options do" with scenarios {
-  (code, options, exit_code, words) = each(
-    ("1-S2-L4-MY", "--seed 1 --shortest 2 --longest 4 --meet yes", 1, "tries"),
-    ("1-S2-L4-MY-D1", "--seed 1 --shortest 2 --longest 4 --meet yes --level easy", 1, "--level"),
-    ("1-T4-L5", "--seed 1 --taps 4 --longest 5", 2, "4 taps need 4 different intervals"),
-    ("1-S12", "--seed 1 --shortest 12", 2, "drips: --shortest is above --longest (see --help)"),
-    ("7-S12", "--seed 7 --shortest 12", 2, "drips: --shortest is above --longest (see --help)"),
-  )
-
-  with_tool(() => {
-    result = run_command("--puzzle {code} --out sheet.svg")
-    expect result.exit_code == exit_code and result.stderr.contains(words)
-    expect result == run_command("{options} --out sheet.svg")
-    expect read_file("sheet.svg") is none
   })
 }
 
@@ -309,15 +274,6 @@ test "a hard puzzle's key says so and has a trial, and its sheet has only the co
   })
 }
 
-test "when no try has the level, it names --level and prints and saves nothing" with scenarios {
-  output = each("", "--steps", "-o sheet.svg -k key.svg")
-  with_tool(() => {
-    expect run_command("--seed 1 --taps 2 --shortest 2 --longest 3 --level hard {output}")
-      == giving_up("found no hard puzzle in 2000 tries: change --level, or the other options")
-    expect read_file("sheet.svg") is none and read_file("key.svg") is none
-  })
-}
-
 test "--table prints the same steps if the puzzle already has that interval" with scenarios {
   with_tool(() => {
     expect run_command("--seed 31 --table 7 --steps") == CommandResult {
@@ -409,119 +365,6 @@ test "too few intervals are reported with --table as they are without it" with s
   with_tool(() => {
     expect run_command("{seed} --longest 4 --table 4")
       == refusal(2, "3 taps need 3 different intervals from --shortest to --longest")
-  })
-}
-
-test "when no try has the interval, it names --table and any --level, and saves nothing"
-    with scenarios {
-  (options, kind, names) = each(
-    ("--longest 4 --meet no", "puzzle", "--table"),
-    ("--longest 4 --meet no --level any", "puzzle", "--table"),
-    ("--longest 3 --meet no", "puzzle", "--table"),
-    ("--longest 3 --level hard", "hard puzzle", "--table or --level"),
-  )
-
-  output = each("", "--steps", "-o sheet.svg -k key.svg")
-  with_tool(() => {
-    expect run_command("--seed 1 --taps 2 --shortest 2 {options} --table 3 {output}") == giving_up(
-      "found no {kind} with an interval of 3 in 2000 tries: change {names}, or the other options"
-    )
-    expect read_file("sheet.svg") is none and read_file("key.svg") is none
-  })
-}
-
-test "giving up suggests another seed, which may find a puzzle with the same options"
-    with scenarios {
-  (options, unlucky_seed, lucky_seed, message) = each(
-    (
-      "--taps 5 --meet yes --level easy",
-      1,
-      0,
-      "found no easy puzzle in 2000 tries: change --level, or the other options",
-    ),
-    (
-      "--taps 4 --shortest 2 --longest 12 --meet yes --level easy --table 12",
-      3,
-      0,
-      "found no easy puzzle with an interval of 12 in 2000 tries: change --table or --level, or the other options",
-    ),
-  )
-
-  with_tool(() => {
-    expect run_command("--seed {unlucky_seed} {options}") == giving_up(message)
-    expect run_command("--seed {lucky_seed} {options}").exit_code == 0
-  })
-}
-
-test "giving up suggests another seed even where none would help" with scenarios {
-  options = each(
-    "--seed 1 --shortest 2 --longest 4 --meet yes",
-    "--shortest 2 --longest 4 --meet yes",
-    "--puzzle 1-S2-L4-MY",
-  )
-
-  with_tool(() => {
-    expect run_command(options) == giving_up(
-      "found no puzzle in 2000 tries: allow more intervals, or fewer taps, or change --meet"
-    )
-  })
-}
-
-test "a sheet that's left without its key is reported with its code" with scenarios {
-  (options, code) = each(("--seed 2 --blot 4", "2-B4"), ("--seed 15 --table 7", "679931"))
-  with_tool(() => {
-    expect run_command("{options} --out a.svg --key missing/k.svg")
-      == without_key("\"missing/k.svg\": no such file or folder", code)
-    expect saved("a.svg") == run_command("--puzzle {code}").stdout
-  })
-}
-
-test "a random sheet that's printed without its key is reported with its code" with scenarios {
-  options = each("", "--table 7 --level hard")
-  with_tool(() => {
-    result = run_command("{options} --key missing/k.svg")
-    code = rest_of_line(result.stdout, "Puzzle ")
-    expect result == CommandResult {
-      ..without_key("\"missing/k.svg\": no such file or folder", code),
-      stdout: run_command("--puzzle {code}").stdout,
-    }
-  })
-}
-
-test "whichever call to the disk fails, both pages are whole and the message says what was made"
-    with scenarios {
-  reason = "the system reported an error"
-  with_tool(() => {
-    expect run_command("--seed 1 -o old.svg -k old-key.svg") == CommandResult {}
-    expect run_command("--seed 2 -o new.svg -k new-key.svg") == CommandResult {}
-    var messages = Set<Text>(), calls_before = 0
-    loop {
-      write_file("a.svg", saved("old.svg"))
-      write_file("k.svg", saved("old-key.svg"))
-      main_host().edit_disk(disk => { disk.failing_calls = [calls_before] })
-      result = run_command("--seed 2 -o a.svg -k k.svg")
-      messages.add(result.stderr)
-
-      // A page whose save fails may still be new, since the last call comes after it's in place.
-      (sheet, key) = (saved("a.svg"), saved("k.svg"))
-      if result == refusal(3, "couldn't write \"a.svg\": {reason}") {
-        expect [saved("old.svg"), saved("new.svg")].has(sheet) and key == saved("old-key.svg")
-      } else if result == without_key("\"a.svg\": {reason}", "2") {
-        // The sheet was saved, but couldn't be compared with the key's file.
-        expect sheet == saved("new.svg") and key == saved("old-key.svg")
-      } else if result == without_key("\"k.svg\": {reason}", "2") {
-        expect sheet == saved("new.svg") and [saved("old-key.svg"), saved("new-key.svg")].has(key)
-      } else {
-        expect result == CommandResult {}
-        expect sheet == saved("new.svg") and key == saved("new-key.svg")
-      }
-
-      ended_before_failure = main_host().edit_disk(disk => not disk.failing_calls.is_empty())
-      if ended_before_failure { break }
-      calls_before += 1
-    }
-
-    expect messages.size == 4
   })
 }
 
