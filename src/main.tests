@@ -1,6 +1,5 @@
-// These tests run the real main on a simulated machine. They're about runs that make a puzzle, and
-// src/failures.tests uses the same helpers for searches that give up and pages that can't be
-// written.
+// These tests run the real main on a simulated machine. The ones here make a puzzle. Those in
+// src/options.tests and src/failures.tests don't, and share these helpers.
 import server/scenarios { CommandResult, read_file, run_command }
 
 pub fn with_tool(scene: fn()) { scenarios.run(main, autostart: false, scene) }
@@ -43,39 +42,6 @@ test "a random puzzle's number makes it again" with scenarios {
     sheet = run_command("").stdout
     rest = sheet.cut_text("Puzzle ").1 else panic("the sheet has no number")
     expect run_command("--seed {rest.cut('<').0}").stdout == sheet
-  })
-}
-
-test "an option that's out of range is refused by name" with scenarios {
-  (option, value) = each(
-    ("--taps", 1),
-    ("--taps", 7),
-    ("--shortest", 1),
-    ("--shortest", 11),
-    ("--longest", 31),
-    ("--blot", -1),
-    ("--blot", 31),
-    ("--length", 0),
-    ("--length", 121),
-    ("--seed", -1),
-    ("--meet", 1),
-    ("--level", 1),
-    ("--table", -1),
-    ("--table", 0),
-    ("--table", 31),
-  )
-
-  with_tool(() => {
-    result = run_command("{option}={value}")
-    expect result.exit_code == 2 and result.stdout == "" and result.stderr.contains(option)
-  })
-}
-
-test "too few intervals are refused, and nothing is saved" with scenarios {
-  with_tool(() => {
-    expect run_command("--longest 4 -o sheet.svg")
-      == refusal(2, "3 taps need 3 different intervals from --shortest to --longest")
-    expect read_file("sheet.svg") is none
   })
 }
 
@@ -147,36 +113,6 @@ test "the code on a random sheet makes it and its key again" with scenarios {
   })
 }
 
-test "a wrong code, or one with other options, is refused and nothing is saved" with scenarios {
-  rest = each(
-    "7-MY-T4",
-    "7-T7",
-    "7-",
-    "-7",
-    "7 --seed 7",
-    "7-MY --taps 3",
-    "7 --shortest 3",
-    "7 --longest 10",
-    "7 --blot 0",
-    "7 --length 20",
-    "7 --meet either",
-    "7-MY --meet yes",
-    "7 --level any",
-    "7-D3 --level hard",
-    "31 --table 7",
-    "31 --table 11",
-    "7 --shortest 12",
-    "7-S12 --longest 20",
-  )
-
-  files = each("--out sheet.svg --key key.svg", "--key key.svg")
-  with_tool(() => {
-    result = run_command("--puzzle {rest} {files}")
-    expect result.exit_code == 2 and result.stdout == "" and result.stderr.contains("--puzzle")
-    expect read_file("sheet.svg") is none and read_file("key.svg") is none
-  })
-}
-
 fn view_height(page: Str) -> Int {
   view = page.cut_text("viewBox='").1 else panic("the page has no view")
   view.cut('\'').0.words().last()?.to_int() else panic("the view has no height")
@@ -215,15 +151,6 @@ test "--steps prints the level and the steps in place of the sheet" with scenari
 
         """,
     }
-  })
-}
-
-test "--steps is refused with a file, and nothing is printed or saved" with scenarios {
-  files = each("--key key.svg", "--out sheet.svg", "-o sheet.svg -k key.svg")
-  with_tool(() => {
-    expect run_command("--seed 7 --steps {files}")
-      == refusal(2, "--steps can't be given with --out or --key (see --help)")
-    expect read_file("sheet.svg") is none and read_file("key.svg") is none
   })
 }
 
@@ -342,32 +269,6 @@ test "--table works without a seed" with scenarios {
   })
 }
 
-test "a --table outside the limits is refused, and nothing is printed or saved" with scenarios {
-  options = each(
-    "--table 11",
-    "--table 2",
-    "--shortest 5 --table 4",
-    "--longest 8 --table 9",
-    "--shortest 12 --table 11",
-    "--longest 4 --table 7",
-  )
-
-  output = each("", "--steps", "-o sheet.svg -k key.svg")
-  with_tool(() => {
-    expect run_command("--seed 7 {options} {output}")
-      == refusal(2, "--table has to be from --shortest to --longest (see --help)")
-    expect read_file("sheet.svg") is none and read_file("key.svg") is none
-  })
-}
-
-test "too few intervals are reported with --table as they are without it" with scenarios {
-  seed = each("", "--seed 7")
-  with_tool(() => {
-    expect run_command("{seed} --longest 4 --table 4")
-      == refusal(2, "3 taps need 3 different intervals from --shortest to --longest")
-  })
-}
-
 test "--level comes before --table, and keeps a puzzle when it's given the seed in its code"
     with scenarios {
   moved_steps = """
@@ -425,33 +326,6 @@ test "--steps follows every other option, however it's given" with scenarios {
         1. Mark 5: only interval 9 fits. Take every 9 from 5.
         2. Mark 3: intervals 7 and 9 fit, so try each. Take every 7 from 3.
         3. Mark 4: intervals 4, 6, 8 and 10 fit, and 4 covers the rest. Take every 4 from 4.
-
-        """,
-    }
-  })
-}
-
-test "--help describes each option" with scenarios {
-  with_tool(() => {
-    expect run_command("--help") == CommandResult {
-      stdout: """
-        usage: drips [options]
-        Makes a puzzle, as SVG, in which several dripping taps have to be untangled from one strip of
-        marks.
-          -o, --out FILE  save the puzzle here instead of printing it
-          -k, --key FILE  save the key here
-          --steps         print the puzzle's level and the steps that solve it, and no sheet
-          --puzzle CODE   make the puzzle with this code again, in place of the options below
-          --seed N        the code's first number, which is random if it's left out
-          --taps N        how many taps drip (3 by default)
-          --shortest N    the shortest interval that's allowed, in seconds (3 by default)
-          --longest N     the longest interval that's allowed, in seconds (10 by default)
-          --blot N        how many seconds to blot out (0 by default)
-          --length N      the strip's least length, by default twice --longest plus --blot
-          --meet NAME     whether the taps will ever all coincide, by default either (one of yes, no, either)
-          --level NAME    how hard the puzzle is, by default any (one of easy, medium, hard, any)
-          --table N       give one tap this interval, moving to another seed if need be
-          -h, --help
 
         """,
     }
