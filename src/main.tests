@@ -1,5 +1,5 @@
-// These tests run the real main on a simulated machine. The ones here make a puzzle. Those in
-// src/options.tests and src/failures.tests don't, and share these helpers.
+// These tests run the real main on a simulated machine. So do src/options.tests, for wrong options,
+// and src/failures.tests, for giving up and failed saves, and they share these helpers.
 import server/scenarios { CommandResult, read_file, run_command }
 
 pub fn with_tool(scene: fn()) { scenarios.run(main, autostart: false, scene) }
@@ -20,6 +20,22 @@ pub fn run_saving_nothing(options: Str) -> CommandResult {
 
 pub fn saved(path: Str) -> Text { read_file(path) else panic("the page wasn't saved") }
 
+type Pages { sheet: Text, key: Text }
+
+// Saves both pages, as NAME.svg and NAME-key.svg.
+fn save_pages(name: Str, options: Str) -> Pages {
+  expect run_command("{options} --out {name}.svg --key {name}-key.svg") == CommandResult {}
+  Pages { sheet: saved("{name}.svg"), key: saved("{name}-key.svg") }
+}
+
+// Prints the sheet, and saves the key as NAME-key.svg.
+fn print_pages(name: Str, options: Str) -> Pages {
+  Pages {
+    sheet: run_command("{options} --key {name}-key.svg").stdout,
+    key: saved("{name}-key.svg"),
+  }
+}
+
 // Returns the rest of the line of text that begins with these words.
 fn rest_of_line(page: Str, words: Str) -> Text {
   rest = page.cut_text(">{words}").1 else panic("the page has no such line")
@@ -27,6 +43,14 @@ fn rest_of_line(page: Str, words: Str) -> Text {
 }
 
 pub fn code_on(sheet: Str) -> Text { rest_of_line(sheet, "Puzzle ") }
+
+// Returns the code on each page.
+fn Pages.codes(self) -> List<Text> { [code_on(@sheet), rest_of_line(@key, "Key to puzzle ")] }
+
+// Returns the options of the command at the end of the key.
+fn Pages.command(self) -> Text { rest_of_line(@key, "Made by: drips ") }
+
+// The two pages
 
 test "it saves the same sheet that it prints" with scenarios {
   with_tool(() => {
@@ -37,38 +61,11 @@ test "it saves the same sheet that it prints" with scenarios {
   })
 }
 
-test "a random puzzle's number makes it again" with scenarios {
-  with_tool(() => {
-    sheet = run_command("").stdout
-    rest = sheet.cut_text("Puzzle ").1 else panic("the sheet has no number")
-    expect run_command("--seed {rest.cut('<').0}").stdout == sheet
-  })
-}
-
 test "a new puzzle replaces both of the old one's files" with scenarios {
   with_tool(() => {
-    expect run_command("--seed 7 -o fresh.svg -k fresh-key.svg") == CommandResult {}
-    expect run_command("--seed 8 --length 120 -o sheet.svg -k key.svg") == CommandResult {}
-    expect run_command("--seed 7 -o sheet.svg -k key.svg") == CommandResult {}
-    expect read_file("sheet.svg") == read_file("fresh.svg")
-    expect read_file("key.svg") == read_file("fresh-key.svg")
-  })
-}
-
-test "with no seed, each run makes another puzzle" with scenarios {
-  with_tool(() => {
-    expect Set.of(List.filled_by(4, _ => run_command("").stdout)).size == 4
-  })
-}
-
-test "the command on a key makes the same sheet and key again" with scenarios {
-  options = each("", "--taps 4 --shortest 5 --longest 14 --blot 6 --length 50 --meet yes")
-  with_tool(() => {
-    sheet = run_command("{options} --key key.svg").stdout
-    key = read_file("key.svg") else panic("there's no key")
-    rest = key.cut_text("Made by: drips ").1 else panic("the key has no command")
-    expect run_command("{rest.cut('<').0} --key again.svg").stdout == sheet
-    expect read_file("again.svg") == key
+    fresh = save_pages("fresh", "--seed 7")
+    expect save_pages("used", "--seed 8 --length 120") != fresh
+    expect save_pages("used", "--seed 7") == fresh
   })
 }
 
@@ -80,36 +77,9 @@ test "the key never takes the sheet's place" with scenarios {
   })
 }
 
-test "two puzzles from one seed have different names" with scenarios {
+test "with no seed, each run makes another puzzle" with scenarios {
   with_tool(() => {
-    expect run_command("--seed 7 --out plain.svg --key plain-key.svg") == CommandResult {}
-    expect run_command("--seed 7 --meet yes --out a.svg --key a-key.svg") == CommandResult {}
-    expect rest_of_line(saved("plain.svg"), "Puzzle ") == "7"
-    expect rest_of_line(saved("plain-key.svg"), "Key to puzzle ") == "7"
-    expect rest_of_line(saved("a.svg"), "Puzzle ") == "7-MY"
-    expect rest_of_line(saved("a-key.svg"), "Key to puzzle ") == "7-MY"
-
-    key = saved("a-key.svg")
-    expect key.contains("Tap A drips every 5 seconds from second 1.")
-    expect key.contains("Tap B drips every 6 seconds from second 2.")
-    expect key.contains("Tap C drips every 8 seconds from second 8.")
-  })
-}
-
-test "a code makes the same two pages as its options" with scenarios {
-  with_tool(() => {
-    expect run_command("--seed 7 --meet yes --out a.svg --key a-key.svg") == CommandResult {}
-    expect run_command("--puzzle 7-my --out b.svg --key b-key.svg") == CommandResult {}
-    expect saved("b.svg") == saved("a.svg") and saved("b-key.svg") == saved("a-key.svg")
-  })
-}
-
-test "the code on a random sheet makes it and its key again" with scenarios {
-  options = each("", "--taps 4 --shortest 5 --longest 14 --blot 6 --length 50 --meet no")
-  with_tool(() => {
-    sheet = run_command("{options} --key key.svg").stdout
-    expect run_command("--puzzle {rest_of_line(sheet, "Puzzle ")} --key again.svg").stdout == sheet
-    expect saved("again.svg") == saved("key.svg")
+    expect Set.of(List.filled_by(4, _ => run_command("").stdout)).size == 4
   })
 }
 
@@ -126,12 +96,10 @@ test "the sheet and the key of a big puzzle are A4, at 60% or more, and leave no
   )
 
   with_tool(() => {
-    expect run_command("{options} --out sheet.svg --key key.svg") == CommandResult {}
-    sheet = saved("sheet.svg")
-    key = saved("key.svg")
-    expect rest_of_line(sheet, "Puzzle ") == code and rest_of_line(key, "Key to puzzle ") == code
-    expect sheet.contains("After the strip ends") and key.contains(meeting)
-    for page in [sheet, key] {
+    pages = save_pages("a", options)
+    expect pages.codes() == [code, code]
+    expect pages.sheet.contains("After the strip ends") and pages.key.contains(meeting)
+    for page in [pages.sheet, pages.key] {
       expect page.contains(">{length}<") and not page.contains(">{length + 1}<")
       expect page.count(">Tap F<") == page.count(">Bucket<")
       expect page.cut('>').0.contains(" width='794' height='1123' ")
@@ -139,6 +107,63 @@ test "the sheet and the key of a big puzzle are A4, at 60% or more, and leave no
     }
   })
 }
+
+// Making a puzzle again
+
+test "two puzzles from one seed have different codes" with scenarios {
+  with_tool(() => {
+    expect save_pages("plain", "--seed 7").codes() == ["7", "7"]
+
+    pages = save_pages("a", "--seed 7 --meet yes")
+    expect pages.codes() == ["7-MY", "7-MY"]
+    expect pages.key.contains("Tap A drips every 5 seconds from second 1.")
+    expect pages.key.contains("Tap B drips every 6 seconds from second 2.")
+    expect pages.key.contains("Tap C drips every 8 seconds from second 8.")
+  })
+}
+
+test "a code makes the same two pages as its options" with scenarios {
+  with_tool(() => {
+    expect save_pages("a", "--seed 7 --meet yes") == save_pages("b", "--puzzle 7-my")
+  })
+}
+
+test "with no other option, a random puzzle's code is the seed that makes it again" with scenarios {
+  with_tool(() => {
+    sheet = run_command("").stdout
+    expect run_command("--seed {code_on(sheet)}").stdout == sheet
+  })
+}
+
+test "the code on a random sheet, or the command on its key, makes both pages again"
+    with scenarios {
+  options = each(
+    "",
+    "--taps 4 --shortest 5 --longest 14 --blot 6 --length 50 --meet yes",
+    "--taps 4 --shortest 5 --longest 14 --blot 6 --length 50 --meet no",
+  )
+
+  with_tool(() => {
+    pages = print_pages("a", options)
+    expect print_pages("b", "--puzzle {code_on(pages.sheet)}") == pages
+    expect print_pages("c", pages.command()) == pages
+  })
+}
+
+test "a puzzle that --table replaces has an ordinary code and command, which make it again"
+    with scenarios {
+  with_tool(() => {
+    pages = save_pages("a", "--seed 7 --meet yes --table 7")
+    expect pages.key.contains("drips every 7 seconds")
+
+    // The same options have to give this code in later versions, too.
+    expect code_on(pages.sheet) == "700576-MY"
+    expect save_pages("b", "--puzzle 700576-MY") == pages
+    expect save_pages("c", pages.command()) == pages
+  })
+}
+
+// Steps and levels
 
 test "--steps prints the level and the steps in place of the sheet" with scenarios {
   with_tool(() => {
@@ -148,6 +173,43 @@ test "--steps prints the level and the steps in place of the sheet" with scenari
         1. Mark 3: intervals 5 and 10 fit, and 5 covers the rest. Take every 5 from 3.
         2. Mark 10: only interval 9 fits. Take every 9 from 1.
         3. Mark 9: intervals 4, 8, 9 and 10 fit, and 4 covers the rest. Take every 4 from 1.
+
+        """,
+    }
+  })
+}
+
+test "--steps follows every other option, however it's given" with scenarios {
+  with_tool(() => {
+    expect run_command(
+      "--seed 3 --taps 4 --shortest 5 --longest 14 --blot 6 --length 9 --meet no --steps"
+    )
+      == CommandResult {
+        stdout: """
+          Puzzle 3-T4-S5-L14-B6-N9-MN is hard.
+          1. Mark 19: intervals 11, 12, 13 and 14 fit, and 11 covers the rest. Take every 11 from 8.
+          2. Mark 2: intervals 8 and 13 fit, so try each. Take every 8 from 2.
+          3. Mark 21: intervals 6, 11, 12, 13 and 14 fit, and 6 covers the rest. Take every 6 from 3.
+          4. Mark 13: intervals 5, 10, 13 and 14 fit, and 5 covers the rest. Take every 5 from 3.
+
+          """,
+      }
+
+    expect run_command("--puzzle 18446744073709551615-t2-s2-l6-n12-d2 --steps") == CommandResult {
+      stdout: """
+        Puzzle 18446744073709551615-T2-S2-L6-N12-D2 is medium.
+        1. Mark 3: only interval 4 fits. Take every 4 from 3.
+        2. Mark 5: only interval 6 fits. Take every 6 from 5.
+
+        """,
+    }
+
+    expect run_command("--seed 7 --level hard --table 9 --steps") == CommandResult {
+      stdout: """
+        Puzzle 908664-D3 is hard.
+        1. Mark 5: only interval 9 fits. Take every 9 from 5.
+        2. Mark 3: intervals 7 and 9 fit, so try each. Take every 7 from 3.
+        3. Mark 4: intervals 4, 6, 8 and 10 fit, and 4 covers the rest. Take every 4 from 4.
 
         """,
     }
@@ -190,16 +252,15 @@ test "--level chooses the puzzle, and its code says so unless that's any" with s
 
 test "a hard puzzle's key says so and has a trial, and its sheet has only the code" with scenarios {
   with_tool(() => {
-    expect run_command("--seed 7 --level hard --out a.svg --key a-key.svg") == CommandResult {}
-    sheet = saved("a.svg")
-    key = saved("a-key.svg")
-    expect rest_of_line(sheet, "Puzzle ") == "7-D3"
-      and rest_of_line(key, "Key to puzzle ") == "7-D3"
-    expect key.contains("This puzzle is hard.") and key.contains("so try each")
-    expect rest_of_line(key, "Made by: ").ends_with(" --meet either --level hard")
-    expect not sheet.contains("hard") and not sheet.contains("Take every")
+    pages = save_pages("a", "--seed 7 --level hard")
+    expect pages.codes() == ["7-D3", "7-D3"]
+    expect pages.key.contains("This puzzle is hard.") and pages.key.contains("so try each")
+    expect pages.command().ends_with(" --meet either --level hard")
+    expect not pages.sheet.contains("hard") and not pages.sheet.contains("Take every")
   })
 }
+
+// Times tables
 
 test "--table prints the same steps if the puzzle already has that interval" with scenarios {
   with_tool(() => {
@@ -240,25 +301,7 @@ test "--table prints the same steps if the puzzle already has that interval" wit
 
 test "--table saves the same pages if the puzzle already has that interval" with scenarios {
   with_tool(() => {
-    expect run_command("--seed 31 --out a.svg --key a-key.svg") == CommandResult {}
-    expect run_command("--seed 31 --table 7 --out b.svg --key b-key.svg") == CommandResult {}
-    expect saved("b.svg") == saved("a.svg") and saved("b-key.svg") == saved("a-key.svg")
-  })
-}
-
-test "a puzzle that --table replaces has an ordinary code and command, which make it again"
-    with scenarios {
-  with_tool(() => {
-    expect run_command("--seed 7 --meet yes --table 7 -o a.svg -k a-key.svg") == CommandResult {}
-    expect saved("a-key.svg").contains("drips every 7 seconds")
-    code = rest_of_line(saved("a.svg"), "Puzzle ")
-    expect code == "700576-MY"  // The same options have to give this one in later versions, too.
-
-    command = rest_of_line(saved("a-key.svg"), "Made by: drips ")
-    for again in ["--puzzle {code}", command] {
-      expect run_command("{again} -o b.svg -k b-key.svg") == CommandResult {}
-      expect saved("b.svg") == saved("a.svg") and saved("b-key.svg") == saved("a-key.svg")
-    }
+    expect save_pages("a", "--seed 31") == save_pages("b", "--seed 31 --table 7")
   })
 }
 
@@ -289,43 +332,6 @@ test "--level comes before --table, and keeps a puzzle when it's given the seed 
         1. Mark 2: only interval 9 fits. Take every 9 from 2.
         2. Mark 3: intervals 3, 6 and 9 fit, and 3 covers the rest. Take every 3 from 3.
         3. Mark 4: intervals 7 and 8 fit, and 7 covers the rest. Take every 7 from 4.
-
-        """,
-    }
-  })
-}
-
-test "--steps follows every other option, however it's given" with scenarios {
-  with_tool(() => {
-    expect run_command(
-      "--seed 3 --taps 4 --shortest 5 --longest 14 --blot 6 --length 9 --meet no --steps"
-    )
-      == CommandResult {
-        stdout: """
-          Puzzle 3-T4-S5-L14-B6-N9-MN is hard.
-          1. Mark 19: intervals 11, 12, 13 and 14 fit, and 11 covers the rest. Take every 11 from 8.
-          2. Mark 2: intervals 8 and 13 fit, so try each. Take every 8 from 2.
-          3. Mark 21: intervals 6, 11, 12, 13 and 14 fit, and 6 covers the rest. Take every 6 from 3.
-          4. Mark 13: intervals 5, 10, 13 and 14 fit, and 5 covers the rest. Take every 5 from 3.
-
-          """,
-      }
-
-    expect run_command("--puzzle 18446744073709551615-t2-s2-l6-n12-d2 --steps") == CommandResult {
-      stdout: """
-        Puzzle 18446744073709551615-T2-S2-L6-N12-D2 is medium.
-        1. Mark 3: only interval 4 fits. Take every 4 from 3.
-        2. Mark 5: only interval 6 fits. Take every 6 from 5.
-
-        """,
-    }
-
-    expect run_command("--seed 7 --level hard --table 9 --steps") == CommandResult {
-      stdout: """
-        Puzzle 908664-D3 is hard.
-        1. Mark 5: only interval 9 fits. Take every 9 from 5.
-        2. Mark 3: intervals 7 and 9 fit, so try each. Take every 7 from 3.
-        3. Mark 4: intervals 4, 6, 8 and 10 fit, and 4 covers the rest. Take every 4 from 4.
 
         """,
     }
