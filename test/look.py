@@ -5,10 +5,10 @@ That script knows a shape by its class, so it would count a mark that's white, c
 row or off the page. This one looks at where each shape is, and how it's painted.
 """
 import math
-import os
 import re
-import subprocess
 import xml.etree.ElementTree as tree
+
+from helpers.program import make
 
 SVG = "{http://www.w3.org/2000/svg}"
 WIDTH, HEIGHT, MARGIN = 794, 1123, 48  # A4, at 96 pixels to the inch
@@ -82,9 +82,9 @@ def check_frame(root, widths):
     return drawn, height
 
 
-def check_page(path, widths):
+def check_page(page, widths):
     """Returns the kinds of drop that the rows show, and those that the legend explains."""
-    root = tree.parse(path).getroot()
+    root = tree.fromstring(page)
     page_width, page_height = check_frame(root, widths)
 
     bands, shown, explained = set(), set(), set()  # A band is the top and bottom of a line or a row.
@@ -131,9 +131,9 @@ ever_shown = set()
 for seed, setting in enumerate(SETTINGS):
     options = f"--seed {2**64 - 1 - seed} {setting}"  # The longest numbers make the longest lines.
     print(options)
-    subprocess.run([os.environ["PROGRAM"], *options.split(), "-o", "sheet.svg", "-k", "key.svg"], check=True, timeout=60)
-    assert check_page("sheet.svg", [WIDTH]) == (set(), set())
-    shown, explained = check_page("key.svg", KEY_WIDTHS)
+    sheet, key = make(options)
+    assert check_page(sheet, [WIDTH]) == (set(), set())
+    shown, explained = check_page(key, KEY_WIDTHS)
     assert shown <= explained
     ever_shown |= shown
 assert ever_shown == set(LEGEND), "some kind of drop was never drawn"

@@ -14,6 +14,8 @@ import subprocess
 import sys
 from pathlib import Path
 
+from helpers.program import make
+
 PAPERS = {"A4": (210 / 25.4, 297 / 25.4), "US Letter": (8.5, 11)}  # in inches
 
 # A page's own font, and the wide one that it gets on a machine without that.
@@ -98,7 +100,7 @@ signal.alarm(300)  # In case the browser never answers.
 browser, wrong = Browser(), []
 for code in CODES:
     pages = [f"{code}.svg", f"{code}-key.svg"]
-    subprocess.run([os.environ["PROGRAM"], "--puzzle", code, "-o", pages[0], "-k", pages[1]], check=True, timeout=60)
+    make(f"--puzzle {code}", *pages)
     for page in pages:
         browser.open(page)
         for paper, size in PAPERS.items():

@@ -11,6 +11,8 @@ import tempfile
 from pathlib import Path
 from typing import NamedTuple
 
+from helpers.program import KEY_REFUSAL, PROGRAM, make
+
 
 class Way(NamedTuple):
     """How a shell sends a page to the file {0}."""
@@ -46,9 +48,9 @@ def run(sheet, sheet_file, key, key_file, exists):
     return script, (done.returncode, done.stderr, files)
 
 
-_, (_, _, PAGES) = run(WAYS[0], "a.svg", WAYS[0], "b.svg", exists=False)
+PAGES = dict(zip(["a.svg", "b.svg"], make("--seed 7")))
 assert b"Puzzle 7" in PAGES["a.svg"] and b"Key to puzzle 7" in PAGES["b.svg"]
-REFUSED = (2, b"drips: --key is the same file as the sheet, so the key wasn't saved\n", {"a.svg": PAGES["a.svg"]})
+REFUSED = (2, KEY_REFUSAL, {"a.svg": PAGES["a.svg"]})
 
 wrong = []
 for sheet, key, key_file, exists in itertools.product(WAYS + PRINTED, WAYS, ["a.svg", "b.svg"], [False, True]):
@@ -69,7 +71,7 @@ reader, abandoned_pipe = os.pipe()
 os.close(reader)
 os.symlink("/dev/stdout", "link-to-stdout")
 for name in ["/dev/stdout", "/dev/fd/1", "/dev/./stdout", "/dev//stdout", "/dev/fd/../fd/1", "link-to-stdout"]:
-    command = [os.environ["PROGRAM"], "--seed", "7", "--out", "a.svg", "--key", name]
+    command = [PROGRAM, "--seed", "7", "--out", "a.svg", "--key", name]
     done = subprocess.run(command, stdout=abandoned_pipe, stderr=subprocess.PIPE, text=True, timeout=60)
     ending = "it's closed; the sheet was made without its key, and --puzzle 7 makes both again\n"
     assert done.returncode == 3 and done.stderr.endswith(ending), done

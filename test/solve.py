@@ -3,24 +3,22 @@
 
 It shares nothing with the program, and reads each mark's second from the number that's above it.
 """
-import io
 import itertools
 import math
-import os
 import random
 import re
-import subprocess
 import xml.etree.ElementTree as tree
-from pathlib import Path
 from types import SimpleNamespace
+
+from helpers.program import make, steps_of
 
 SVG = "{http://www.w3.org/2000/svg}"
 NAMES = "ABCDEF"
 
 
-def read_page(path):
+def read_page(page):
     """Returns the page's text, its strip's length, and each row as {second: kind of shape}."""
-    root = tree.parse(path).getroot()
+    root = tree.fromstring(page)
     rows, length, second_at = {}, 0, {}
     for group in root.iter(SVG + "g"):
         if group.get("class") == "seconds":
@@ -35,10 +33,10 @@ def read_page(path):
     return " ".join(text.text for text in root.iter(SVG + "text")), length, rows
 
 
-def read_paragraphs(path):
+def read_paragraphs(page):
     """Returns every line or paragraph of the page's text, apart from the chart's numbers and names."""
     paragraphs = []
-    for shape in tree.parse(path).getroot():
+    for shape in tree.fromstring(page):
         lines = [text.text for text in shape.iter(SVG + "text")]
         if shape.get("class") in ("bucket", "tap"):
             assert len(lines) == 1 and re.fullmatch("Bucket|Tap [A-F]", lines[0])
@@ -211,21 +209,12 @@ def check_reason(key, taps):
         assert {second % int(factor) for second in drops(tap, 1000)} == {int(left)}
 
 
-def make(options):
-    """Returns all that the program makes from these options."""
-    command = [os.environ["PROGRAM"], *options.split()]
-    sheet = subprocess.check_output([*command, "-k", "key.svg"], text=True, timeout=60)
-    steps = subprocess.check_output([*command, "--steps"], text=True, timeout=60)
-    return SimpleNamespace(sheet=sheet, key=Path("key.svg").read_text(), steps=steps)
-
-
 def check(options, can_try_all=True):
     """Returns whether the taps meet, whether the strip was lengthened, and the puzzle's level."""
-    command = [os.environ["PROGRAM"], *options.split(), "-o", "sheet.svg", "-k", "key.svg"]
-    subprocess.run(command, check=True, timeout=60)
+    pages = make(options)
     asked, code = read_options(options), code_for(options)
-    sheet, length, sheet_rows = read_page("sheet.svg")
-    key, key_length, key_rows = read_page("key.svg")
+    sheet, length, sheet_rows = read_page(pages.sheet)
+    key, key_length, key_rows = read_page(pages.key)
     bucket = sheet_rows.pop("Bucket")
     assert (key_length, key_rows.pop("Bucket")) == (length, bucket)
     assert not any(sheet_rows.values()), "the sheet shows a tap's drops"
@@ -268,8 +257,7 @@ def check(options, can_try_all=True):
     steps, kinds = find_steps(taps, shortest, longest, length, marks, blot)
     level = find_level(kinds, key_rows.values(), meeting)
     assert asked.level in ("any", level)
-    printed = subprocess.check_output([os.environ["PROGRAM"], *options.split(), "--steps"], text=True, timeout=60)
-    assert printed == "".join(f"{line}\n" for line in [f"Puzzle {code} is {level}.", *steps])
+    assert steps_of(options) == "".join(f"{line}\n" for line in [f"Puzzle {code} is {level}.", *steps])
 
     story = key.partition("Why the strip is this long")[2]
     if story:
@@ -283,7 +271,7 @@ def check(options, can_try_all=True):
         assert numbers(r"mark in second (\d+)", story) == [length]
 
     # The level and the steps come straight after the legend of the taps' rows.
-    paragraphs = read_paragraphs("key.svg")
+    paragraphs = read_paragraphs(pages.key)
     start = paragraphs.index("How to find the taps")
     legend, _, said_level, terms, *rest = paragraphs[start - 1:]
     assert legend == ("hidden by the blot" if blot else "another tap drips too")
@@ -297,7 +285,7 @@ def check(options, can_try_all=True):
 
     assert read_options(key.partition("Made by: drips ")[2]) == asked
     assert key.endswith(f"--meet {asked.meet}" if asked.level == "any" else f"--level {level}")
-    assert read_paragraphs("sheet.svg") == sheet_words(code, asked, meeting is not None)
+    assert read_paragraphs(pages.sheet) == sheet_words(code, asked, meeting is not None)
     check_options(asked, taps, length, blot, meeting is not None, bool(story))
     return meeting is not None, bool(story), level
 
@@ -331,21 +319,22 @@ for seed, setting in enumerate(SETTINGS * 8):
     asked = read_options(setting)
     interval = random.Random(seed).randint(asked.shortest, asked.longest)
     print("--seed", seed, setting, "--table", interval)
-    made = make(f"--seed {seed} {setting} --table {interval}")
-    found = int(re.match(r"Puzzle (\d+)", made.steps)[1])
-    assert f"drips every {interval} seconds" in made.key
-    assert made == make(f"--seed {found} {setting}")
+    options = f"--seed {seed} {setting} --table {interval}"
+    pages, steps = make(options, sheet=None), steps_of(options)
+    found = int(re.match(r"Puzzle (\d+)", steps)[1])
+    tap = f"drips every {interval} seconds".encode()
+    assert tap in pages.key
+    assert (pages, steps) == (make(f"--seed {found} {setting}"), steps_of(f"--seed {found} {setting}"))
     check(f"--seed {found} {setting}")
-    assert (found == seed) == (f"drips every {interval} seconds" in make(f"--seed {seed} {setting}").key)
+    assert (found == seed) == (tap in make(f"--seed {seed} {setting}").key)
     kept.add(found == seed)
 
     # With the seed that its code begins with, asking for its level keeps its taps and strip.
-    level = re.match(r"Puzzle \S+ is (\w+)", made.steps)[1]
-    chart = read_page(io.StringIO(made.key))[1:]
+    level = re.match(r"Puzzle \S+ is (\w+)", steps)[1]
     for table in ["", f"--table {interval}"]:
-        again = make(f"--seed {found} {setting} --level {level} {table}")
-        assert read_page(io.StringIO(again.key))[1:] == chart
-        assert again.steps.splitlines()[1:] == made.steps.splitlines()[1:]
+        again = f"--seed {found} {setting} --level {level} {table}"
+        assert read_page(make(again).key)[1:] == read_page(pages.key)[1:]
+        assert steps_of(again).splitlines()[1:] == steps.splitlines()[1:]
 assert kept == {True, False}
 
 # Every value of each option that sets a size.

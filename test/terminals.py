@@ -11,9 +11,9 @@ from concurrent.futures import ThreadPoolExecutor
 from contextlib import suppress
 from pathlib import Path
 
-SHEET = subprocess.check_output([os.environ["PROGRAM"], "--seed", "7", "--key", "key.svg"], timeout=60)
-KEY = Path("key.svg").read_bytes()
-REFUSAL = b"drips: --key is the same file as the sheet, so the key wasn't saved\n"
+from helpers.program import KEY_REFUSAL, make
+
+SHEET, KEY = make("--seed 7", sheet=None)
 
 
 def read_screen(screen):
@@ -55,7 +55,7 @@ def run(line):
 
 
 for options in ["--key /dev/stderr", "--key /dev/tty", "--out /dev/tty --key /dev/stdout"]:
-    assert run(f'"$PROGRAM" --seed 7 {options}') == (2, {"mine": SHEET + REFUSAL}), options
+    assert run(f'"$PROGRAM" --seed 7 {options}') == (2, {"mine": SHEET + KEY_REFUSAL}), options
 for options in ["--out a.svg", "> a.svg", "| cat > a.svg"]:
     assert run(f'"$PROGRAM" --seed 7 --key /dev/tty {options}') == (0, {"a.svg": SHEET, "mine": KEY}), options
 
@@ -79,7 +79,7 @@ for stdout, printed_to in STDOUTS.items():
     outs = {"": printed_to, **{f"--out {name}": place for name, place in places.items()}}
     for (out, sheet_place), (key, key_place) in itertools.product(outs.items(), places.items()):
         if sheet_place == key_place:
-            expected = 2, {"mine": SHEET + REFUSAL} if sheet_place == "mine" else {sheet_place: SHEET, "mine": REFUSAL}
+            expected = 2, {"mine": SHEET + KEY_REFUSAL} if sheet_place == "mine" else {sheet_place: SHEET, "mine": KEY_REFUSAL}
         else:
             expected = 0, {sheet_place: SHEET, key_place: KEY}
         line = f'{SETUP}; "$PROGRAM" --seed 7 {out} --key {key} {stdout}'

@@ -4,9 +4,8 @@
 The digests came from the build at 90dde30. Only a ticket that changes the pages may change them.
 """
 import hashlib
-import os
-import subprocess
-from pathlib import Path
+
+from helpers.program import make, steps_of
 
 DIGESTS = {
     "": "f9dbaa868fe64260",
@@ -21,8 +20,7 @@ DIGESTS = {
 for setting, expected in DIGESTS.items():
     digest = hashlib.sha256()
     for seed in range(1, 21):
-        command = [os.environ["PROGRAM"], "--seed", str(seed), *setting.split()]
-        digest.update(subprocess.check_output([*command, "--key", "key.svg"], timeout=60))
-        digest.update(Path("key.svg").read_bytes())
-        digest.update(subprocess.check_output([*command, "--steps"], timeout=60))
+        options = f"--seed {seed} {setting}"
+        sheet, key = make(options, sheet=None)
+        digest.update(sheet + key + steps_of(options).encode())
     assert digest.hexdigest()[:16] == expected, (setting, digest.hexdigest()[:16])
