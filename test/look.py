@@ -9,8 +9,8 @@ import re
 import xml.etree.ElementTree as tree
 
 from helpers.program import make
+from helpers.reading import SVG
 
-SVG = "{http://www.w3.org/2000/svg}"
 WIDTH, HEIGHT, MARGIN = 794, 1123, 48  # A4, at 96 pixels to the inch
 KEY_WIDTHS = [WIDTH, 1109, 1322]  # A big key may be drawn wider, before it's shrunk.
 LEGEND = {"own": "only this tap drips", "shared": "another tap drips too", "hidden": "hidden by the blot"}

@@ -1,103 +1,22 @@
 #!/usr/bin/env python3
 """Solves the built program's sheets from what's drawn on them, and compares that with their keys.
 
-It shares nothing with the program, and reads each mark's second from the number that's above it.
+It shares nothing with the program. helpers/reading.py reads the pages, and helpers/model.py solves them.
 """
-import itertools
 import math
 import random
 import re
-import xml.etree.ElementTree as tree
 from types import SimpleNamespace
 
+from helpers.model import all_drops, drops, find_level, find_meeting, find_steps, solutions
 from helpers.program import make, steps_of
+from helpers.reading import read_page, read_paragraphs
 
-SVG = "{http://www.w3.org/2000/svg}"
 NAMES = "ABCDEF"
-
-
-def read_page(page):
-    """Returns the page's text, its strip's length, and each row as {second: kind of shape}."""
-    root = tree.fromstring(page)
-    rows, length, second_at = {}, 0, {}
-    for group in root.iter(SVG + "g"):
-        if group.get("class") == "seconds":
-            second_at = {int(number.get("x")): int(number.text) for number in group}
-            assert list(second_at.values()) == list(range(length + 1, length + 1 + len(group)))
-            length += len(group)
-        elif group.get("class") in ("bucket", "tap"):
-            row = rows.setdefault(group[0].text, {})
-            for shape in group.findall("*[@class]"):
-                x = int(shape.get("cx") or re.match(r"M(\d+)", shape.get("d"))[1])
-                row[second_at[min(middle for middle in second_at if middle >= x)]] = shape.get("class")
-    return " ".join(text.text for text in root.iter(SVG + "text")), length, rows
-
-
-def read_paragraphs(page):
-    """Returns every line or paragraph of the page's text, apart from the chart's numbers and names."""
-    paragraphs = []
-    for shape in tree.fromstring(page):
-        lines = [text.text for text in shape.iter(SVG + "text")]
-        if shape.get("class") in ("bucket", "tap"):
-            assert len(lines) == 1 and re.fullmatch("Bucket|Tap [A-F]", lines[0])
-        elif lines and lines != ["Second"] and shape.get("class") != "seconds":
-            paragraphs.append(" ".join(lines))
-    return paragraphs
 
 
 def numbers(pattern, text):
     return [int(number) for number in re.search(pattern, text).groups()]
-
-
-def drops(tap, length):
-    interval, first = tap
-    return set(range(first, length + 1, interval))
-
-
-def all_drops(taps, length):
-    return set().union(*(drops(tap, length) for tap in taps))
-
-
-def solutions(count, shortest, longest, length, marks, blot):
-    """Tries every choice of `count` taps. A tap may be repeated, which covers smaller sets too."""
-    taps = [(interval, first) for interval in range(shortest, longest + 1) for first in range(1, interval + 1)]
-    seen = {tap: drops(tap, length) - blot for tap in taps}
-    possible = [tap for tap in taps if seen[tap] <= marks]
-    choices = itertools.combinations_with_replacement(possible, count)
-    return [choice for choice in choices if set().union(*(seen[tap] for tap in choice)) == marks]
-
-
-def find_steps(taps, shortest, longest, length, marks, blot):
-    """Returns each step's line, and whether it's a trial or at a later mark. Only a trial looks at the taps."""
-    allowed = [(interval, first) for interval in range(shortest, longest + 1) for first in range(1, interval + 1)]
-    fitting = [tap for tap in allowed if drops(tap, length) <= marks | blot]
-    lines, kinds, found = [], set(), []
-    while open_marks := marks - all_drops(found, length):
-        made = {tap: drops(tap, length) & open_marks for tap in fitting}
-        there = {mark: [tap for tap in fitting if mark in made[tap]] for mark in open_marks}
-        settled = [(mark, tap) for mark in there for tap in there[mark] if all(made[tap] >= made[other] for other in there[mark])]
-        assert all(tap in taps for _, tap in settled), "a mark settles a tap that isn't the puzzle's"
-
-        earliest = min(open_marks)
-        mark, tap = min(settled) if settled else (earliest, min(tap for tap in taps if earliest in drops(tap, length)))
-        *others, last = sorted(interval for interval, _ in there[mark])
-        several = f"intervals {', '.join(map(str, others))} and {last} fit"
-        if not settled:
-            reason = f"{several}, so try each"
-        else:
-            reason = f"{several}, and {tap[0]} covers the rest" if others else f"only interval {last} fits"
-        found.append(tap)
-        lines.append(f"{len(found)}. Mark {mark}: {reason}. Take every {tap[0]} from {tap[1]}.")
-        kinds.add("trial" if not settled else "earliest" if mark == earliest else "later")
-    assert sorted(found) == sorted(taps)
-    return lines, kinds
-
-
-def find_level(kinds, rows, meeting):
-    if "trial" in kinds:
-        return "hard"
-    has_two_each = all(list(row.values()).count("own") >= 2 for row in rows)
-    return "easy" if kinds == {"earliest"} and has_two_each and (meeting is None or meeting <= 200) else "medium"
 
 
 def read_options(options):
@@ -242,11 +161,7 @@ def check(options, can_try_all=True):
         answer = re.search(r"Under the blot ([^.]*)", key)[1]
         assert {int(n) for n in re.findall(r"\d+", answer)} == all_drops(taps, length) & blot
 
-    # Follow the slowest tap through one whole cycle after the strip.
-    step, start = max(taps)
-    cycle = math.lcm(*(interval for interval, _ in taps))
-    later = (s for s in range(start, length + cycle + 1, step) if s > length)
-    meeting = next((s for s in later if all((s - first) % interval == 0 for interval, first in taps)), None)
+    meeting = find_meeting(taps, length)
     assert ("next drip together?" in sheet) == (meeting is not None) == ("They never do" not in key)
     if meeting:
         assert numbers(r"next all drip together in second (?:[^=.]*= )?(\d+)\.", key) == [meeting]
