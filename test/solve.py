@@ -45,19 +45,6 @@ def code_for(options):
     return "-".join([str(asked.seed), *(part for is_there, part in parts if is_there)])
 
 
-def check_options(asked, taps, length, blot, meets, is_lengthened):
-    intervals = [interval for interval, _ in taps]
-    assert intervals == sorted(set(intervals))
-    assert asked.meet in ("either", "yes" if meets else "no")
-
-    assert len(blot) == asked.blot
-    if blot:
-        assert 1 < min(blot) and max(blot) == min(blot) + asked.blot - 1 < length
-
-    least = max(asked.length, asked.blot + 2) if blot else asked.length
-    assert least <= length <= 120 and is_lengthened == (length > least)
-
-
 def sheet_words(code, asked, meets):
     """Returns all that a sheet may say. This isn't given the taps, so the sheet can't name them."""
     questions = [[
@@ -128,81 +115,146 @@ def check_reason(key, taps):
         assert {second % int(factor) for second in drops(tap, 1000)} == {int(left)}
 
 
-def check(options, can_try_all=True):
-    """Returns whether the taps meet, whether the strip was lengthened, and the puzzle's level."""
-    pages = make(options)
-    asked, code = read_options(options), code_for(options)
+def read_puzzle(pages):
+    """Returns the puzzle that the pages show: the strip and the limits from the sheet, and the taps from the key."""
     sheet, length, sheet_rows = read_page(pages.sheet)
     key, key_length, key_rows = read_page(pages.key)
     bucket = sheet_rows.pop("Bucket")
-    assert (key_length, key_rows.pop("Bucket")) == (length, bucket)
-    assert not any(sheet_rows.values()), "the sheet shows a tap's drops"
+    assert (key_length, key_rows.pop("Bucket")) == (length, bucket), "the key has another strip"
 
     marks = {second for second, kind in bucket.items() if kind == "mark"}
-    blot = set(bucket) - marks
     [count] = numbers(r"(\d+) taps are dripping", sheet)
     shortest, longest = numbers(r"seconds from (\d+) to (\d+)", sheet)
-    assert (count, shortest, longest) == (asked.taps, asked.shortest, asked.longest)
-    assert re.findall(r"Puzzle (\S+)", sheet) == re.findall(r"Key to puzzle (\S+)", key) == [code]
     taps = [tuple(numbers(rf"{name} drips every (\d+) seconds from second (\d+)", key)) for name in key_rows]
-    assert len(taps) == len(sheet_rows) == count
-    assert all(shortest <= interval <= longest and 1 <= first <= interval for interval, first in taps)
-    assert all_drops(taps, length) - blot == marks
-    if can_try_all:
-        assert solutions(count, shortest, longest, length, marks, blot) == [tuple(sorted(taps))]
+    return SimpleNamespace(
+        sheet=sheet, sheet_rows=sheet_rows, sheet_paragraphs=read_paragraphs(pages.sheet),
+        key=key, key_rows=key_rows, key_paragraphs=read_paragraphs(pages.key),
+        length=length, marks=marks, blot=set(bucket) - marks,
+        count=count, shortest=shortest, longest=longest,
+        taps=taps, meeting=find_meeting(taps, length),
+        rival_story=key.partition("Why the strip is this long")[2],
+    )
 
-    for tap, (name, row) in zip(taps, key_rows.items()):
-        others = all_drops([other for other in taps if other != tap], length)
-        assert row == {s: "hidden" if s in blot else "shared" if s in others else "own" for s in drops(tap, length)}
-        assert row[numbers(rf"{name} drips .*? the mark at (\d+)", key)[0]] == "own"
 
-    assert ("blotted seconds" in sheet) == bool(blot)
+def is_allowed(puzzle, tap):
+    interval, first = tap
+    return puzzle.shortest <= interval <= puzzle.longest and 1 <= first <= interval
+
+
+def check_options(puzzle, asked):
+    assert (puzzle.count, puzzle.shortest, puzzle.longest) == (asked.taps, asked.shortest, asked.longest)
+    intervals = [interval for interval, _ in puzzle.taps]
+    assert intervals == sorted(set(intervals))
+    assert asked.meet in ("either", "yes" if puzzle.meeting else "no")
+
+    blot, length = puzzle.blot, puzzle.length
+    assert len(blot) == asked.blot
     if blot:
-        answer = re.search(r"Under the blot ([^.]*)", key)[1]
-        assert {int(n) for n in re.findall(r"\d+", answer)} == all_drops(taps, length) & blot
+        assert 1 < min(blot) and max(blot) == min(blot) + asked.blot - 1 < length
 
-    meeting = find_meeting(taps, length)
-    assert ("next drip together?" in sheet) == (meeting is not None) == ("They never do" not in key)
+    least = max(asked.length, asked.blot + 2) if blot else asked.length
+    assert least <= length <= 120 and bool(puzzle.rival_story) == (length > least)
+
+
+def check_code_and_command(puzzle, asked, code):
+    assert re.findall(r"Puzzle (\S+)", puzzle.sheet) == re.findall(r"Key to puzzle (\S+)", puzzle.key) == [code]
+    assert read_options(puzzle.key.partition("Made by: drips ")[2]) == asked
+    assert puzzle.key.endswith(f"--meet {asked.meet}" if asked.level == "any" else f"--level {asked.level}")
+
+
+def check_sheet_gives_nothing_away(puzzle, asked, code):
+    assert not any(puzzle.sheet_rows.values()), "the sheet shows a tap's drops"
+    assert puzzle.sheet_paragraphs == sheet_words(code, asked, puzzle.meeting is not None)
+
+
+def check_taps(puzzle):
+    assert len(puzzle.taps) == len(puzzle.sheet_rows) == puzzle.count
+    assert all(is_allowed(puzzle, tap) for tap in puzzle.taps)
+    assert all_drops(puzzle.taps, puzzle.length) - puzzle.blot == puzzle.marks
+
+
+def check_one_answer(puzzle):
+    found = solutions(puzzle.count, puzzle.shortest, puzzle.longest, puzzle.length, puzzle.marks, puzzle.blot)
+    assert found == [tuple(sorted(puzzle.taps))]
+
+
+def check_rows(puzzle):
+    for tap, (name, row) in zip(puzzle.taps, puzzle.key_rows.items()):
+        others = all_drops([other for other in puzzle.taps if other != tap], puzzle.length)
+        seconds = drops(tap, puzzle.length)
+        assert row == {s: "hidden" if s in puzzle.blot else "shared" if s in others else "own" for s in seconds}
+        assert row[numbers(rf"{name} drips .*? the mark at (\d+)", puzzle.key)[0]] == "own"
+
+
+def check_blot(puzzle):
+    assert ("blotted seconds" in puzzle.sheet) == bool(puzzle.blot)
+    if puzzle.blot:
+        answer = re.search(r"Under the blot ([^.]*)", puzzle.key)[1]
+        assert {int(n) for n in re.findall(r"\d+", answer)} == all_drops(puzzle.taps, puzzle.length) & puzzle.blot
+
+
+def check_meeting(puzzle):
+    key, meeting = puzzle.key, puzzle.meeting
+    assert ("next drip together?" in puzzle.sheet) == (meeting is not None) == ("They never do" not in key)
     if meeting:
         assert numbers(r"next all drip together in second (?:[^=.]*= )?(\d+)\.", key) == [meeting]
-        check_working(key, taps, length, meeting)
+        check_working(key, puzzle.taps, puzzle.length, meeting)
     else:
-        check_reason(key, taps)
+        check_reason(key, puzzle.taps)
 
-    steps, kinds = find_steps(taps, shortest, longest, length, marks, blot)
-    level = find_level(kinds, key_rows.values(), meeting)
+
+def check_last_rival(puzzle):
+    story, length = puzzle.rival_story, puzzle.length
+    if not story:
+        return
+    rival = [(int(interval), int(first)) for interval, first in re.findall(r"every (\d+) from (\d+)", story)]
+    assert len(rival) <= puzzle.count and all(is_allowed(puzzle, tap) for tap in rival)
+    assert (all_drops(rival, length) - puzzle.blot) ^ puzzle.marks == {length}
+    assert ("which is empty" in story) == (length not in puzzle.marks)
+    assert ("with fewer taps" in story) == (len(rival) < puzzle.count)
+    assert ("no drops at all" in story) == (not rival)
+    assert numbers(r"mark in second (\d+)", story) == [length]
+
+
+def check_keys_steps(puzzle, level, steps):
+    """The level and the steps come straight after the legend of the taps' rows."""
+    start = puzzle.key_paragraphs.index("How to find the taps")
+    legend, _, said_level, terms, *rest = puzzle.key_paragraphs[start - 1:]
+    assert legend == ("hidden by the blot" if puzzle.blot else "another tap drips too")
+    assert said_level == f"This puzzle is {level}." and "A tap fits if" in terms and "one covers the rest if" in terms
+    assert rest[:puzzle.count] == steps
+
+
+def check_keys_headings(puzzle, steps):
+    """The key numbers its answers as the sheet does its questions, and numbers nothing else but its steps."""
+    later = [*["Under the blot"] * bool(puzzle.blot), *["When they all drip together"] * bool(puzzle.meeting)]
+    numbered = [line for line in puzzle.key_paragraphs if re.match(r"\d\. ", line)]
+    assert numbered == ["1. The taps", *steps, *(f"{n}. {answer}" for n, answer in enumerate(later, 2))]
+
+
+def check(options, can_try_all=True):
+    """Makes a puzzle, and checks all of it. Returns whether the taps meet, whether it was lengthened, and its level."""
+    print(options)
+    asked, code = read_options(options), code_for(options)
+    puzzle = read_puzzle(make(options))
+    check_options(puzzle, asked)
+    check_code_and_command(puzzle, asked, code)
+    check_sheet_gives_nothing_away(puzzle, asked, code)
+    check_taps(puzzle)
+    if can_try_all:
+        check_one_answer(puzzle)
+    check_rows(puzzle)
+    check_blot(puzzle)
+    check_meeting(puzzle)
+    check_last_rival(puzzle)
+
+    steps, kinds = find_steps(puzzle.taps, puzzle.shortest, puzzle.longest, puzzle.length, puzzle.marks, puzzle.blot)
+    level = find_level(kinds, puzzle.key_rows.values(), puzzle.meeting)
     assert asked.level in ("any", level)
     assert steps_of(options) == "".join(f"{line}\n" for line in [f"Puzzle {code} is {level}.", *steps])
-
-    story = key.partition("Why the strip is this long")[2]
-    if story:
-        rival = [(int(interval), int(first)) for interval, first in re.findall(r"every (\d+) from (\d+)", story)]
-        assert len(rival) <= count and all(shortest <= interval <= longest for interval, _ in rival)
-        assert (all_drops(rival, length) - blot) ^ marks == {length}
-        assert ("which is empty" in story) == (length not in marks)
-        assert all(1 <= first <= interval for interval, first in rival)
-        assert ("with fewer taps" in story) == (len(rival) < count)
-        assert ("no drops at all" in story) == (not rival)
-        assert numbers(r"mark in second (\d+)", story) == [length]
-
-    # The level and the steps come straight after the legend of the taps' rows.
-    paragraphs = read_paragraphs(pages.key)
-    start = paragraphs.index("How to find the taps")
-    legend, _, said_level, terms, *rest = paragraphs[start - 1:]
-    assert legend == ("hidden by the blot" if blot else "another tap drips too")
-    assert said_level == f"This puzzle is {level}." and "A tap fits if" in terms and "one covers the rest if" in terms
-    assert rest[:count] == steps
-
-    # The key numbers its answers as the sheet does its questions.
-    answers = ["The taps", *["Under the blot"] * bool(blot), *["When they all drip together"] * bool(meeting)]
-    headings = [line for line in paragraphs[:start] + rest[count:] if re.match(r"\d\. ", line)]
-    assert headings == [f"{n}. {answer}" for n, answer in enumerate(answers, 1)]
-
-    assert read_options(key.partition("Made by: drips ")[2]) == asked
-    assert key.endswith(f"--meet {asked.meet}" if asked.level == "any" else f"--level {level}")
-    assert read_paragraphs(pages.sheet) == sheet_words(code, asked, meeting is not None)
-    check_options(asked, taps, length, blot, meeting is not None, bool(story))
-    return meeting is not None, bool(story), level
+    check_keys_steps(puzzle, level, steps)
+    check_keys_headings(puzzle, steps)
+    return puzzle.meeting is not None, bool(puzzle.rival_story), level
 
 
 SETTINGS = [
@@ -223,7 +275,6 @@ LARGEST = "--taps 6 --shortest 2 --longest 30 --blot 30"
 
 outcomes = set()
 for options in [f"--seed {seed} {setting}" for setting in SETTINGS for seed in range(20)]:
-    print(options)
     outcomes.add(check(options))
 assert len({outcome[:2] for outcome in outcomes}) == 4, "some kind of puzzle was never made"
 assert {level for _, _, level in outcomes} == {"easy", "medium", "hard"}
@@ -261,10 +312,8 @@ SIZES = [
     *(f"--taps 2 --shortest {shortest} --longest 30" for shortest in range(2, 30)),
 ]
 for seed, setting in enumerate(SIZES):
-    print("--seed", seed, setting)
     check(f"--seed {seed} {setting}")
 
 # These have too many choices of taps to try them all, so everything else is checked.
 for extra in ["--length 1", "--length 120", "--meet yes", f"--meet no --seed {2**64 - 1}"]:
-    print(LARGEST, extra)
     check(f"{LARGEST} {extra}" + ("" if "--seed" in extra else " --seed 1"), can_try_all=False)
