@@ -2,6 +2,7 @@
 """Solves the built program's sheets from what's drawn on them, and compares that with their keys.
 
 It shares nothing with the program. helpers/reading.py reads the pages, and helpers/model.py solves them.
+Start at the test_ functions at the end, and at `check`, which lists all that's checked of one puzzle.
 """
 import math
 import random
@@ -257,6 +258,36 @@ def check(options, can_try_all=True):
     return puzzle.meeting is not None, bool(puzzle.rival_story), level
 
 
+def check_table(seed, setting, interval):
+    """--table gives the pages of some seed with the same options, which is its own seed if that has the interval.
+
+    Returns the seed that it gave.
+    """
+    options = f"--seed {seed} {setting} --table {interval}"
+    print(options)
+    pages, steps = make(options, sheet=None), steps_of(options)
+    tap = f"drips every {interval} seconds".encode()
+    assert tap in pages.key
+
+    found = int(re.match(r"Puzzle (\d+)", steps)[1])
+    without_table = f"--seed {found} {setting}"
+    assert pages == make(without_table) and steps == steps_of(without_table)
+    check(without_table)
+    assert (found == seed) == (tap in make(f"--seed {seed} {setting}").key)
+    return found
+
+
+def check_own_level_keeps_puzzle(options, interval):
+    """Asking for a puzzle's level keeps its taps and strip, with or without --table for an interval that it has."""
+    heading, *steps = steps_of(options).splitlines()
+    level = re.match(r"Puzzle \S+ is (\w+)", heading)[1]
+    chart = read_page(make(options).key)[1:]
+    for table in ["", f"--table {interval}"]:
+        again = f"{options} --level {level} {table}"
+        assert read_page(make(again).key)[1:] == chart
+        assert steps_of(again).splitlines()[1:] == steps
+
+
 SETTINGS = [
     "",
     "--blot 5",
@@ -271,37 +302,6 @@ SETTINGS = [
       for others in ["", "--blot 4 --length 1 --meet yes", "--taps 4 --longest 14 --blot 6 --meet no"]
       for level in ["easy", "medium", "hard"]),
 ]
-LARGEST = "--taps 6 --shortest 2 --longest 30 --blot 30"
-
-outcomes = set()
-for options in [f"--seed {seed} {setting}" for setting in SETTINGS for seed in range(20)]:
-    outcomes.add(check(options))
-assert len({outcome[:2] for outcome in outcomes}) == 4, "some kind of puzzle was never made"
-assert {level for _, _, level in outcomes} == {"easy", "medium", "hard"}
-
-# --table gives the pages of some seed with the same options, which is its own seed if that has the interval.
-kept = set()
-for seed, setting in enumerate(SETTINGS * 8):
-    asked = read_options(setting)
-    interval = random.Random(seed).randint(asked.shortest, asked.longest)
-    print("--seed", seed, setting, "--table", interval)
-    options = f"--seed {seed} {setting} --table {interval}"
-    pages, steps = make(options, sheet=None), steps_of(options)
-    found = int(re.match(r"Puzzle (\d+)", steps)[1])
-    tap = f"drips every {interval} seconds".encode()
-    assert tap in pages.key
-    assert (pages, steps) == (make(f"--seed {found} {setting}"), steps_of(f"--seed {found} {setting}"))
-    check(f"--seed {found} {setting}")
-    assert (found == seed) == (tap in make(f"--seed {seed} {setting}").key)
-    kept.add(found == seed)
-
-    # With the seed that its code begins with, asking for its level keeps its taps and strip.
-    level = re.match(r"Puzzle \S+ is (\w+)", steps)[1]
-    for table in ["", f"--table {interval}"]:
-        again = f"--seed {found} {setting} --level {level} {table}"
-        assert read_page(make(again).key)[1:] == read_page(pages.key)[1:]
-        assert steps_of(again).splitlines()[1:] == steps.splitlines()[1:]
-assert kept == {True, False}
 
 # Every value of each option that sets a size.
 SIZES = [
@@ -311,9 +311,37 @@ SIZES = [
     *(f"--taps 2 --shortest 2 --longest {longest}" for longest in range(3, 31)),
     *(f"--taps 2 --shortest {shortest} --longest 30" for shortest in range(2, 30)),
 ]
-for seed, setting in enumerate(SIZES):
-    check(f"--seed {seed} {setting}")
 
-# These have too many choices of taps to try them all, so everything else is checked.
-for extra in ["--length 1", "--length 120", "--meet yes", f"--meet no --seed {2**64 - 1}"]:
-    check(f"{LARGEST} {extra}" + ("" if "--seed" in extra else " --seed 1"), can_try_all=False)
+
+def test_settings():
+    outcomes = {check(f"--seed {seed} {setting}") for setting in SETTINGS for seed in range(20)}
+    assert len({outcome[:2] for outcome in outcomes}) == 4, "some kind of puzzle was never made"
+    assert {level for _, _, level in outcomes} == {"easy", "medium", "hard"}
+
+
+def test_tables_and_levels():
+    kept = set()
+    for seed, setting in enumerate(SETTINGS * 8):
+        asked = read_options(setting)
+        interval = random.Random(seed).randint(asked.shortest, asked.longest)
+        found = check_table(seed, setting, interval)
+        check_own_level_keeps_puzzle(f"--seed {found} {setting}", interval)
+        kept.add(found == seed)
+    assert kept == {True, False}
+
+
+def test_sizes():
+    for seed, setting in enumerate(SIZES):
+        check(f"--seed {seed} {setting}")
+
+
+def test_largest():
+    """These have too many choices of taps to try them all, so everything else is checked."""
+    for extra in ["--seed 1 --length 1", "--seed 1 --length 120", "--seed 1 --meet yes", f"--seed {2**64 - 1} --meet no"]:
+        check(f"--taps 6 --shortest 2 --longest 30 --blot 30 {extra}", can_try_all=False)
+
+
+test_settings()
+test_tables_and_levels()
+test_sizes()
+test_largest()
