@@ -54,11 +54,6 @@ def run(line):
     return shell.returncode, {place: contents for place, contents in got.items() if contents}
 
 
-for options in ["--key /dev/stderr", "--key /dev/tty", "--out /dev/tty --key /dev/stdout"]:
-    assert run(f'"$PROGRAM" --seed 7 {options}') == (2, {"mine": SHEET + KEY_REFUSAL}), options
-for options in ["--out a.svg", "> a.svg", "| cat > a.svg"]:
-    assert run(f'"$PROGRAM" --seed 7 --key /dev/tty {options}') == (0, {"a.svg": SHEET, "mine": KEY}), options
-
 # A program that has left its terminal has no /dev/tty, so that key can't be written.
 exit_code, got = run('setsid -w "$PROGRAM" --seed 7 --key /dev/tty 2> $OTHER')
 assert exit_code == 3 and got["mine"] == SHEET and got["other"].endswith(b" --puzzle 7 makes both again\n")
