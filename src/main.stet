@@ -72,9 +72,9 @@ fn run(options: Options) {
     return
   }
 
-  sheet = places.write_sheet(options.out?.path(), sheets.svg(puzzle, recipe))
+  sheet = places.write_sheet(options.out?.path(), () => sheets.svg(puzzle, recipe))
   key = options.key else return
-  places.write_key(key.path(), keys.svg(puzzle, recipe), sheet) catch io.Error(cause) {
+  places.write_key(key.path(), sheet, () => keys.svg(puzzle, recipe)) catch io.Error(cause) {
     fail NoKey { code: recipe.code(), cause }
   }
 }

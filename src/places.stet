@@ -18,14 +18,16 @@ pub type SheetPlace {
 pub type KeyInSheetsPlace {}
 
 // Saves the sheet, or prints it if `out` is none.
-pub fn write_sheet(out: Path?, sheet: Str) -> SheetPlace {
+pub fn write_sheet(out: Path?, draw_sheet: fn() -> Text) -> SheetPlace {
   replaced = if out is some(path) { io.stat(path) } else { none }
-  io.save_or_print(out, add => add(sheet))
+  io.save_or_print(out, add => add(draw_sheet()))
   SheetPlace { path: out else "/dev/stdout", replaced }
 }
 
-pub fn write_key(path: Path, key: Str, sheet: SheetPlace) {
+// A key that's refused is never drawn.
+pub fn write_key(path: Path, sheet: SheetPlace, draw_key: fn() -> Text) {
   if is_sheets_place(path, sheet) { fail KeyInSheetsPlace {} }
+  key = draw_key()
 
   // save_or_print would print to these names too, but a closed pipe would then end the program
   // before it could report the missing key.
